@@ -1,0 +1,28 @@
+test "any records read back from their text" (book: List<Record>) {
+  expect parse(format(book)) == book
+}
+
+test "comments, blank lines, spacing and a byte-order mark are ignored" {
+  text = "\u{feff}day 2026-10-12 # नाम्चे\r\n\n  setup\nback\t1  ~T1 -1.5 18.2\ncancel 1"
+  expect format(parse(text)) == "day 2026-10-12\nsetup\nback 1 ~T1 -1.50000 18.20\ncancel 1\n"
+}
+
+test "each number's limits are accepted" {
+  text = "back 0 A -21474.83648 0.00\nfore 4294967295 A 21474.83647 655.35\n"
+  expect format(parse(text)) == text
+}
+
+test "a mistake is reported with its line, and nothing is rounded" {
+  expect parse("setup\n\nsetup 2") fails BadLine { line_number: 3, mistake: :bad_record }
+  expect parse("side 1 A 1 1") fails BadLine { mistake: :bad_record, .. }
+  expect parse("day 2026-02-30") fails BadLine { mistake: :bad_date, .. }
+  expect parse("known ~A 1") fails BadLine { mistake: :bad_name, .. }
+  expect parse("back 1 ~ 1 1") fails BadLine { mistake: :bad_name, .. }
+  expect parse("back 1 ~~A 1 1") fails BadLine { mistake: :bad_name, .. }
+  expect parse("cancel -1") fails BadLine { mistake: :bad_number, .. }
+  expect parse("cancel 4294967296") fails BadLine { mistake: :bad_number, .. }
+  expect parse("known A 1.000001") fails BadLine { mistake: :bad_height, .. }
+  expect parse("known A 21474.83648") fails BadLine { mistake: :bad_height, .. }
+  expect parse("back 1 A 1 -0.01") fails BadLine { mistake: :bad_distance, .. }
+  expect parse("back 1 A 1 655.36") fails BadLine { mistake: :bad_distance, .. }
+}
