@@ -56,3 +56,10 @@ pub fn Sight.highest(self) -> Sighting {
 }
 
 pub fn Sight.spread(self) -> Int { Int(@highest().reading) - @lowest().reading }
+
+// How much one of its repeated sightings adds to the leg's rise, compared with canceling it.
+pub fn Sight.effect_of(self, repeat: Sighting) -> Int {
+  others = @sightings.filter(sighting => sighting.number != repeat.number)
+  shift = Int(@reading) - median(others.map(sighting => sighting.reading))
+  if repeat.side is :back { shift } else { -shift }
+}

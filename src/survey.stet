@@ -1,0 +1,83 @@
+// Works out all that a book shows: its stretches, loops and heights, and what to remeasure.
+import ./book { Book }
+import ./heights { Height, Trust }
+import ./loops { Loop, Tolerance }
+import ./network { Link, Network, Node }
+import ./records { Sighting }
+import ./stretches { FlawedSetup, Run }
+import ./suspects { Verdict }
+
+// Both are in instrument units.
+pub data Tolerances { loop_miss: Tolerance, repeat_spread: Tolerance }
+
+// Repeated sightings that are too far apart. The culprit is the one that would explain the misses.
+pub data Dispute { setup_number: Int, lowest: Sighting, highest: Sighting, culprit: u32? }
+
+// What the loops and the repeated sightings say about one link.
+pub data Finding { verdict: Verdict, disputes: List<Dispute> }
+
+pub fn Finding.trust(self) -> Trust {
+  if not @disputes.is_empty() { return :doubtful }
+  match @verdict {
+    :cleared => :checked
+    :on_no_loop => :unchecked
+    :explains_misses(_) | :among_several => :doubtful
+  }
+}
+
+pub data Survey {
+  network: Network,
+  findings: List<Finding>,  // One for each link.
+  loops: List<Loop>,
+  heights: Map<Node, Height>,
+  loose: List<Run>,
+  flawed: List<FlawedSetup>,
+}
+
+pub fn Survey.of(book: Book, tolerances: Tolerances) -> Survey {
+  stretches.Linked { stretches: measured, loose, flawed } = stretches.link(book.setups)
+  network = Network.of(measured, book.known)
+  circuits = loops.find(network, tolerances.loop_miss)
+  verdicts = suspects.judge(network.links.size, circuits)
+  findings = List.filled_by(
+    verdicts.size,
+    i => examine(network.links[i], verdicts[i], tolerances.repeat_spread),
+  )
+  carried = heights.carry(network, findings.map(finding => finding.trust()))
+  Survey { network, findings, loops: circuits, heights: carried, loose, flawed }
+}
+
+pub fn Survey.needs_remeasuring(self) -> Bool {
+  @findings.any(finding => finding.trust() is not :checked)
+    or not @loose.is_empty()
+    or not @flawed.is_empty()
+}
+
+fn examine(link: Link, verdict: Verdict, allowed_spread: Tolerance) -> Finding {
+  :stretch(stretch) = link.source else {
+    // A known height is believed until a loop contradicts it.
+    return Finding {
+      verdict: if verdict is :on_no_loop { :cleared } else { verdict },
+      disputes: [],
+    }
+  }
+
+  var disputes = List<Dispute>()
+  for leg in stretch.legs {
+    for sight in [leg.back, leg.fore] {
+      if sight.spread() <= allowed_spread { continue }
+      lowest = sight.lowest()
+      highest = sight.highest()
+      var culprit: u32? = none
+      for repeat in [lowest, highest] {
+        if verdict is :explains_misses(errors) and errors.has(sight.effect_of(repeat)) {
+          culprit = repeat.number
+        }
+      }
+
+      disputes.push(Dispute { setup_number: leg.setup_number, lowest, highest, culprit })
+    }
+  }
+
+  Finding { verdict, disputes }
+}
