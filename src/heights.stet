@@ -46,6 +46,8 @@ fn best_routes(network: Network, trusts: [Trust]) -> graph.ShortestPaths {
   edges = network.links.map(link => (Int(link.from), Int(link.to)))
   map = graph.Network.undirected(network.names.size, edges)
     else panic("links join the network's nodes")
+
+  // allow(slow-guard): the list that it checks has one item.
   map.shortest_paths([datum], costs)
 }
 

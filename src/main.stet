@@ -1,27 +1,45 @@
+// levelbook report BOOK [--loop-tolerance MM] [--repeat-tolerance MM]
 // levelbook dump BOOK
 // levelbook pack TEXT --out BOOK
 import cli
 import io
 import system
+import ./book { Book }
 import ./packed { Damage, Packed }
+import ./report { Millimeters }
+import ./survey { Survey, Tolerances }
 import ./transcript
 
 // Reads a survey level's packed records.
 data Options { command: Command }
 
 type Command =
-  | dump(book: cli.File)               // print a book's records as text
-  | pack(text: cli.File, PackOptions)  // make a book from such text
+  | report(book: cli.File, ReportOptions)  // print heights, loops and what to remeasure
+  | dump(book: cli.File)                   // print a book's records as text
+  | pack(text: cli.File, PackOptions)      // make a book from such text
+
+data ReportOptions {
+  loop_tolerance: Allowance = 4,      // the miss allowed in a loop of 1 km
+  repeat_tolerance: Allowance = 0.5,  // how far repeated sightings may differ
+}
+
+type Allowance = Millimeters where 0 <= it <= 1000
 
 data PackOptions {
   out: cli.File,  // the new book, which mustn't exist yet
 }
 
 Options is cli.Cli { command as "COMMAND" }
+
+ReportOptions is cli.Cli {
+  loop_tolerance as "--loop-tolerance MM", repeat_tolerance as "--repeat-tolerance MM"
+}
+
 PackOptions is cli.Cli { out as "-o --out BOOK" }
 
 table Exit     | code: u8 {
   success      | 0
+  remeasure    | 1
   bad_input    | 2
   write_failed | 3
 }
@@ -48,6 +66,25 @@ fn print(text: Str) {
   io.with_stdout(add => add(text)) catch e {
     fail Failure { exit: :write_failed, message: "the output is incomplete: {e}" }
   }
+}
+
+fn print_report(file: cli.File, options: ReportOptions) -> Exit {
+  // Nothing is printed unless the C module accepted the whole book.
+  claim before print(_) { Packed.decode returned _ }
+
+  records = Packed.decode(read_input(file)) catch Damage(damage) { fail damaged(file, damage) }
+  book = Book.of(records) catch e {
+    fail bad_input(file, "record {e.record_number}: {e.contradiction.message}")
+  }
+
+  tolerances = Tolerances {
+    loop_miss: options.loop_tolerance.units,
+    repeat_spread: options.repeat_tolerance.units,
+  }
+
+  survey = Survey.of(book, tolerances)
+  print(report.render(survey))
+  if survey.needs_remeasuring() { :remeasure } else { :success }
 }
 
 // It prints the intact part of a damaged book too, so that a day's work can be recovered.
@@ -79,6 +116,7 @@ fn run(command: Command) -> Exit {
   claim never uses files except [files.read, io.save_new]
 
   match command {
+    :report(file, options) => print_report(file, options)
     :dump(file) => dump(file)
     :pack(file, options) => pack(file, options)
   }

@@ -49,6 +49,7 @@ test "a book that's cut short is an error, but its records can be recovered" wit
     write_file("cut", whole[..whole.size - 5])
     cut_short = refusal("cut: record 6, at byte 65: the book is cut short")
     expect run_command("dump cut") == CommandResult { ..cut_short, stdout: one_setup }
+    expect run_command("report cut") == cut_short
   })
 }
 
@@ -62,5 +63,40 @@ test "bad input is refused" with scenarios {
     write_file("bad", [0xff])
     expect run_command("pack bad -o book") == refusal("bad: this isn't UTF-8 text")
     expect read_file_bytes("book") is none
+  })
+}
+
+const sample_text: [u8] = embed "../sample/khumbu.txt"
+const sample_report: [u8] = embed "../sample/khumbu.report"
+
+fn pack_book(text: [u8]) {
+  write_file("text", text)
+  expect run_command("pack text -o book") == CommandResult {}
+}
+
+test "the sample's report names its bad sighting" with scenarios {
+  with_tool(() => {
+    pack_book(sample_text)
+    expect run_command("report book")
+      == CommandResult { exit_code: 1, stdout: sample_report.utf8_lossy() }
+  })
+}
+
+test "each tolerance is given in millimeters" with scenarios {
+  with_tool(() => {
+    // The loop is 1 km long and misses by 5 mm, and the repeats differ by 1 mm.
+    pack_book("{one_setup}setup\nback 3 B 0.5055 480\nback 4 B 0.5045 480\nfore 5 A 2 480")
+    expect run_command("report book --loop-tolerance 5 --repeat-tolerance 1").exit_code == 0
+    expect run_command("report book --loop-tolerance 4.99 --repeat-tolerance 1").exit_code == 1
+    expect run_command("report book --loop-tolerance 5 --repeat-tolerance 0.99").exit_code == 1
+    expect run_command("report book --loop-tolerance=-1").exit_code == 2
+  })
+}
+
+test "a book that contradicts itself gets no report" with scenarios {
+  with_tool(() => {
+    pack_book("{one_setup}cancel 3")
+    expect run_command("report book")
+      == refusal("book: record 6: no earlier sighting has the number that's canceled")
   })
 }

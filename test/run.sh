@@ -25,6 +25,11 @@ diff in out
 
 expect_exit 3 "$PROGRAM" pack in --out book
 
+sample="$(dirname "$0")/../sample"
+expect_exit 0 "$PROGRAM" pack "$sample/khumbu.txt" --out khumbu.lvb
+expect_exit 1 "$PROGRAM" report khumbu.lvb
+diff "$sample/khumbu.report" out
+
 expect_exit 2 "$PROGRAM" dump missing
 expect_text err 'no such file or folder'
 

@@ -1,0 +1,221 @@
+// Lays out a survey for people to read.
+import unicode
+import ./loops { Loop }
+import ./network { Network, Source, datum }
+import ./stretches { FlawedSetup, Run }
+import ./survey { Dispute, Finding, Survey }
+import ./suspects { ErrorRange, Verdict }
+import ./transcript { DistanceMeters, HeightMeters }
+
+// The last place is one instrument unit.
+pub type Millimeters = Decimal(2)
+
+pub fn render(survey: Survey) -> Text {
+  sections = [
+    section("Heights", heights_table(survey)),
+    section("Stretches", stretches_table(survey.network)),
+    section("Loops", loops_table(survey)),
+    section("Remeasure", remeasure_list(survey)),
+  ]
+
+  sections.join("\n")
+}
+
+fn section(title: Str, body: Str) -> Text {
+  if body.is_empty() { return "{title}\n  none\n" }
+  "{title}\n" + body.lines().map(line => "  {line}\n").join("")
+}
+
+// The first row has the headings, which aren't shown alone.
+fn table_text(rows: [List<Text>], alignments: [unicode.Align]) -> Text {
+  if rows.size == 1 { "" } else { unicode.format_table(rows, alignments) }
+}
+
+fn heights_table(survey: Survey) -> Text {
+  names = survey.network.names
+  var rows: List<List<Text>> = [["marker", "height m", "status", "source"]]
+  for node, name in names {
+    if node == datum { continue }
+    height = survey.heights.get(node) else {
+      rows.push([name, "-", "unknown", "no route to a known height"])
+      continue
+    }
+
+    meters = "{HeightMeters.units(height.units)}"
+    if height.base == datum {
+      rows.push([
+        name,
+        meters,
+        if height.trust is :doubtful { "doubtful" } else { "given" },
+        "known height",
+      ])
+    } else {
+      rows.push([
+        name,
+        meters,
+        height.trust.name,
+        "stretch {height.link + 1} from {names[height.base]}",
+      ])
+    }
+  }
+
+  table_text(rows, [:left, :right])
+}
+
+fn stretches_table(network: Network) -> Text {
+  var rows: List<List<Text>> = [["stretch", "day", "from", "to", "setups", "length m", "rise m"]]
+  for index, link in network.links {
+    :stretch(stretch) = link.source else continue
+    rows.push([
+      "{index + 1}",
+      "{stretch.day()}",
+      "{stretch.start()}",
+      "{stretch.end()}",
+      setup_numbers(stretch),
+      "{DistanceMeters.units(link.length)}",
+      signed(HeightMeters.units(link.rise)),
+    ])
+  }
+
+  table_text(rows, [:left, :left, :left, :left, :left, :right, :right])
+}
+
+fn loops_table(survey: Survey) -> Text {
+  var rows: List<List<Text>> = [
+    ["loop", "length m", "miss mm", "allowed mm", "result", "route [stretch]"],
+  ]
+  for index, circuit in survey.loops {
+    rows.push([
+      "{index + 1}",
+      "{DistanceMeters.units(circuit.length)}",
+      signed(Millimeters.units(circuit.miss)),
+      "{Millimeters.units(circuit.allowed)}",
+      if circuit.closes() { "closes" } else { "MISSES" },
+      route_text(survey.network, circuit),
+    ])
+  }
+
+  table_text(rows, [:left, :right, :right, :right])
+}
+
+fn route_text(network: Network, circuit: Loop) -> Text {
+  var text = copy network.names[network.end_of(circuit.steps[0].reversed())]
+  for step in circuit.steps {
+    way = if network.links[step.link].source is :known(_) { "known" } else { "{step.link + 1}" }
+    text += " [{way}] {network.names[network.end_of(step)]}"
+  }
+
+  text
+}
+
+fn remeasure_list(survey: Survey) -> Text {
+  var text = ""
+  due = List
+    .filled_by(survey.findings.size, link => link)
+    .filter(link => survey.findings[link].trust() is not :checked)
+  for link in due.sorted_by(link => rank(survey.findings[link])) {
+    text += link_entry(survey.network, link, survey.findings[link])
+  }
+
+  for run in survey.loose { text += loose_entry(run) }
+  for setup in survey.flawed { text += flawed_entry(setup) }
+  text
+}
+
+// The strongest evidence of a bad reading comes first.
+fn rank(finding: Finding) -> Int {
+  if finding.disputes.any(dispute => dispute.culprit is not none) { return 0 }
+  match finding.verdict {
+    :explains_misses(_) => 1
+    :among_several => 2
+    :cleared | :on_no_loop => if finding.disputes.is_empty() { 4 } else { 3 }
+  }
+}
+
+fn entry(heading: Str, reasons: [Text]) -> Text {
+  "{heading}\n" + reasons.map(reason => "  {reason}\n").join("")
+}
+
+fn link_entry(network: Network, link: Size, finding: Finding) -> Text {
+  source = network.links[link].source
+  heading = match source {
+    :stretch(stretch) => "stretch {link + 1}, {run_text(stretch)}"
+    :known(known) => "the known height of {known.name}"
+  }
+
+  var reasons = List<Text>()
+  if verdict_text(finding.verdict, source) is some(reason) { reasons.push(reason) }
+  entry(heading, reasons + finding.disputes.map(dispute_text))
+}
+
+fn verdict_text(verdict: Verdict, source: Source) -> Text? {
+  match verdict {
+    :cleared => none
+    :on_no_loop => "no loop checks it"
+    :explains_misses(errors) => "its loops would close if {correction_text(errors, source)}"
+    :among_several => "it's on a loop that misses, and no single error explains the misses there"
+  }
+}
+
+fn correction_text(errors: ErrorRange, source: Source) -> Text {
+  // A range that explains a miss doesn't include zero, so both ends have one sign.
+  is_too_great = errors.low > 0
+  (least, most) = if is_too_great { (errors.low, errors.high) } else { (-errors.high, -errors.low) }
+  amount = "{Millimeters.units(least)} to {Millimeters.units(most)} mm"
+  match source {
+    :stretch(_) => "its rise were {amount} " + if is_too_great { "lower" } else { "higher" }
+    // This link runs down to the datum, so its rise is minus the height.
+    :known(_) => "it were {amount} " + if is_too_great { "higher" } else { "lower" }
+  }
+}
+
+fn dispute_text(dispute: Dispute) -> Text {
+  Dispute { setup_number, lowest, highest, culprit } = dispute
+  numbers = "{min(lowest.number, highest.number)} and {max(lowest.number, highest.number)}"
+  spread = Millimeters.units(Int(highest.reading) - lowest.reading)
+  text = "setup {setup_number}: {lowest.side.name}sights {numbers} differ by {spread} mm"
+  if culprit is some(number) {
+    "{text}, and sighting {number} would explain the miss"
+  } else {
+    text
+  }
+}
+
+fn loose_entry(run: Run) -> Text {
+  var reasons = List<Text>()
+  if run.start().is_temporary {
+    reasons.push(
+      "{run.start()} is temporary, and no usable setup just before it that day leads there"
+    )
+  }
+
+  if run.end().is_temporary {
+    reasons.push(
+      "{run.end()} is temporary, and no usable setup just after it that day goes on from there"
+    )
+  }
+
+  noun = if run.legs.size == 1 { "setup" } else { "setups" }
+  entry("{noun} {setup_numbers(run)}, {run_text(run)} (not used)", reasons)
+}
+
+fn flawed_entry(setup: FlawedSetup) -> Text {
+  reason = match setup.flaw {
+    :missing(side) => "it has no {side.name}sight"
+    :mixed_markers(side) => "its {side.name}sights name different markers"
+  }
+
+  entry("setup {setup.number} on {setup.day} (not used)", [reason])
+}
+
+fn run_text(run: Run) -> Text { "{run.start()} to {run.end()} on {run.day()}" }
+
+fn setup_numbers(run: Run) -> Text {
+  first = run.legs[0].setup_number
+  last = run.legs[run.legs.size - 1].setup_number
+  if first == last { "{first}" } else { "{first}-{last}" }
+}
+
+fn signed<D: Decimal>(amount: D) -> Text {
+  if amount.units > 0 { "+{amount.text()}" } else { amount.text() }
+}
