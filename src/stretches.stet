@@ -59,9 +59,13 @@ pub data Linked {
 
 pub fn link(setups: [Setup]) -> Linked {
   var linked = Linked {}, current: Run? = none
-  for setup in setups {
-    // A setup that was canceled whole was done again, so it doesn't interrupt the run.
-    if setup.sightings.is_empty() { continue }
+  for index, setup in setups {
+    if setup.sightings.is_empty() {
+      // One setup that's canceled whole is taken to have been done again. But over two, the staff
+      // may have moved on to a new point with the same name.
+      if index > 0 and setups[index - 1].sightings.is_empty() { linked.file(current.take()) }
+      continue
+    }
 
     leg = Leg.of(setup) catch flaw {
       // The staff may have moved to a new point with the same name, so the run can't go on.

@@ -48,6 +48,11 @@ test "half a setup breaks a run, but one that's canceled whole doesn't" {
   expect linked(plan, "cancel 21; cancel 20").outline() == "A>B in 2"
 }
 
+test "a reused name doesn't bridge the gap that two canceled setups leave" {
+  found = linked("A>~T ~T>B B>~T ~T>C", "cancel 20; cancel 21; cancel 30; cancel 31")
+  expect found.outline() == "loose A>~T, loose ~T>C"
+}
+
 test "no setup is lost or used twice" {
   markers = ["A", "~T", "~U"]
   plan = List.filled_by(3, _ => "{markers[each(0..3)]}>{markers[each(0..3)]}").join(" ")
