@@ -3,6 +3,7 @@
 ## Open questions
 - **What is the real instrument's format?** SPEC.md gives none, and no old reader or book came with it. c/level_records.h defines one, with heights in units of 0.01 mm.
 - **When are two temporary markers of one day the same point?** SPEC.md says that names are reused, but only rules out joining across days. We join them only from one setup's foresight to the next setup's backsight, since a missed join is reported and a false one gives a wrong height. So a junction or an overnight stop needs a permanent marker.
+- **Was a setup that's canceled whole done again?** We assume so for one such setup, and join its neighbors if their names match. Two in a row end the run. The guess is wrong if a crew gives consecutive points one name and cancels a setup without redoing it, and then only a loop shows it.
 - **How much error is allowed?** We allow a loop 4 mm times the square root of its length in km, and repeated sightings a spread of 0.5 mm. Options change both.
 - **Should a loop's miss be spread over its heights?** We don't adjust, since SPEC.md asks for exact sums.
 
@@ -14,3 +15,16 @@
 5. If one bad reading makes loops miss, its stretch is among those that I'm told to remeasure.
 6. A book that's damaged or cut short never gives heights.
 7. A book is never overwritten.
+
+## Other rules
+- Setups are numbered from 1 through the book, including canceled ones. A record's number in a message is its line in `dump`.
+- The median of an even number of repeats is midway between the middle two, rounded toward zero to a whole unit. Nothing else in a height is rounded.
+- A stretch is listed when its repeats disagree, even if the median outvotes the bad one. Canceling that sighting settles it.
+- A setup that lacks a side, or names two markers on one side, isn't used and ends its run.
+- A run that doesn't begin and end on permanent markers isn't used, and a marker that only such runs reach isn't under Heights.
+- Loops are independent, not all that could be drawn: each stretch that joins connected markers makes one, with the earlier route of fewest setups. Known heights count as coming after all the stretches.
+- A length is the sum of the sight distances. A miss or a spread that equals its allowance passes.
+- A height's route has the fewest doubtful stretches or known heights, and then the fewest setups. So a known height that the loops single out as wrong gives way to a leveled one.
+- A marker with no route to a known height has no height, which alone doesn't make the exit code 1.
+- `report` refuses a book that has a setup before any day, a sighting with no setup since the last day record, a reused sighting number, a cancellation of no earlier sighting, or two different known heights for a marker. `pack` and `dump` don't, so that such a book can be mended.
+- Canceling twice and repeating a day record are harmless, and days needn't be in order.
