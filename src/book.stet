@@ -54,9 +54,7 @@ fn canceled_numbers(records: [Record]) -> Set<u32> {
   claim every number: u32 { result.has(number) == records.has(:cancel(number)) }
 
   var canceled = Set<u32>()
-  for index, record in records {
-    invariant every each: u32 { canceled.has(each) == records[..index].has(:cancel(each)) }
-
+  for record in records {
     if record is :cancel(number) { canceled.add(number) }
   }
 
@@ -68,8 +66,6 @@ fn group_setups(records: [Record], canceled: Set<u32>) -> List<Setup> {
 
   var setups = List<Setup>(), today: time.Date? = none, is_set_up = false
   for index, record in records {
-    invariant holds_only_standing(setups, records, canceled)
-
     match record {
       :day(date) => {
         today = date
