@@ -52,30 +52,62 @@ table Point | text: Str {
   turn      | "~T"
 }
 
-data Slip { side: Side, point: Point, reading: i32, distance: u16, is_canceled_next_day: Bool }
-data Move { to: Point, rise: i16, slips: List<Slip> }
+// When a sighting is canceled.
+type Timing = at_once | after_the_setup | next_day
+
+data Slip { side: Side, point: Point, reading: i32, distance: u16, canceled: Timing }
+
+// A good setup, with slips before, between and after its two sightings. It may follow a false
+// start, which is a setup that has only slips.
+data Move { false_start: List<Slip>?, to: Point, rise: i16, slips: [List<Slip>; 3] }
+
+// A transcript that's being written.
+data Notebook { text: Text = "", after_the_setup: Text = "", next_day: Text = "", number: Int }
+
+fn Notebook.add_slips(edit self, slips: [Slip]) {
+  for slip in slips {
+    @number += 1
+    @text += "{slip.side.name} {@number} {slip.point.text} {HeightMeters.units(slip.reading)} {DistanceMeters.units(slip.distance)};"
+    match slip.canceled {
+      :at_once => @text += "cancel {@number};"
+      :after_the_setup => @after_the_setup += "cancel {@number};"
+      :next_day => @next_day += "cancel {@number};"
+    }
+  }
+}
+
+fn Notebook.set_up(edit self) { @text += "setup;" + replace(edit @after_the_setup, "") }
 
 test "canceled sightings change nothing, whatever they say and whenever they're canceled" (
   moves: List<Move>,
 ) {
-  var clean = "", messy = "", next_day = "day 2026-10-13;", at = Point.a, number = 0
-  for move in moves {
-    setup = "setup; back {number} {at.text} {HeightMeters.units(move.rise)} 9; fore {number + 1} {move.to.text} 0 9;"
-    clean += setup
-    messy += setup
-    at = move.to
-    number += 2
-    for slip in move.slips {
-      messy += "{slip.side.name} {number} {slip.point.text} {HeightMeters.units(slip.reading)} {DistanceMeters.units(slip.distance)};"
-      if slip.is_canceled_next_day {
-        next_day += "cancel {number};"
-      } else {
-        messy += "cancel {number};"
-      }
-
-      number += 1
+  // `clean` has an empty setup for each false start, so that its setups' numbers are the same.
+  var messy = Notebook { number: 2 * moves.size }, clean = "", shortest = "", at = Point.a
+  for index, move in moves {
+    if move.false_start is some(slips) {
+      clean += "setup;"
+      messy.set_up()
+      messy.add_slips(slips)
     }
+
+    back = "back {2 * index} {at.text} {HeightMeters.units(move.rise)} 9;"
+    fore = "fore {2 * index + 1} {move.to.text} 0 9;"
+    clean += "setup; {back} {fore}"
+    shortest += "setup; {back} {fore}"
+    messy.set_up()
+    for i, good in [back, fore, ""] {
+      messy.add_slips(move.slips[i])
+      messy.text += good
+    }
+
+    at = move.to
   }
 
-  expect survey_of(messy + next_day) == survey_of(clean)
+  survey = survey_of("{messy.text} {messy.after_the_setup} day 2026-10-13; {messy.next_day}")
+  expect survey == survey_of(clean)
+
+  plain = survey_of(shortest)
+  expect survey.network.names == plain.network.names and survey.heights == plain.heights
+  expect survey.loops == plain.loops
+  expect survey.needs_remeasuring() == plain.needs_remeasuring()
 }
