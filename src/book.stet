@@ -9,7 +9,8 @@ import ./records { KnownHeight, Record, Sighting, Units }
 pub data Setup { number: Int, day: time.Date, sightings: List<Sighting> }
 
 // No marker is in `known` twice.
-pub data Book { known: List<KnownHeight>, setups: List<Setup> }
+pub type Book { pub readonly known: List<KnownHeight>, pub readonly setups: List<Setup> }
+  claim are_numbered(@setups)
 
 pub table Contradiction  | message: Str {
   setup_without_day      | "a setup comes before any day"
@@ -164,6 +165,10 @@ spec fn is_struck_out(record: Record, records: [Record]) -> Bool {
   record is :cancel(_) or (record is :sighting(sighting) and records.has(:cancel(sighting.number)))
 }
 
+pub spec fn are_numbered(setups: [Setup]) -> Bool {
+  every i, setup in setups { setup.number == i + 1 }
+}
+
 spec fn are_setups_of(setups: [Setup], records: [Record]) -> Bool {
   setups.size == setup_count(records) and every i, setup in setups {
     setup.number == i + 1
@@ -192,7 +197,7 @@ spec fn sighted_from(records: [Record], setup_number: Int) -> [Sighting] {
 }
 
 // For each setup, the date of the last day record before it.
-spec fn setup_days(records: [Record]) -> [time.Date?] {
+pub spec fn setup_days(records: [Record]) -> [time.Date?] {
   claim result.size == setup_count(records)
 
   last = records.last() else return []

@@ -1,8 +1,8 @@
 // Links legs through their temporary markers, into stretches between permanent ones.
 import time
-import ./book { Setup }
-import ./legs { Flaw, Leg }
-import ./records { Marker }
+import ./book { Book, Setup, are_numbered, setup_days }
+import ./legs { Flaw, Leg, is_usable }
+import ./records { Marker, Record }
 
 // Legs that follow on from each other.
 pub type Run { pub readonly legs: List<Leg> } where legs.size > 0
@@ -58,8 +58,27 @@ pub data Linked {
 }
 
 pub fn link(setups: [Setup]) -> Linked {
+  proved require are_numbered(setups)
+  claim result.is_from(setups)
+
+  // Every usable setup is in exactly one run, and the others that have a sighting are listed.
+  claim every setup in setups { result.times_used(setup.number) == Int(is_usable(setup)) }
+  claim result.flawed.map(flawed => flawed.number) == flawed_numbers(setups)
+
   var linked = Linked {}, current: Run? = none
   for index, setup in setups {
+    invariant linked.is_from(setups)
+    invariant if current is some(run) {
+      run.is_from(setups) and is_next(run.legs[run.legs.size - 1].setup_number, index + 1, setups)
+    }
+
+    invariant every n in 1..=setups.size {
+      linked.times_used(n) + (if current is some(run) { run.times_used(n) } else { 0 })
+        == Int(n <= index and is_usable(setups[n - 1]))
+    }
+
+    invariant linked.flawed.map(flawed => flawed.number) == flawed_numbers(setups[..index])
+
     if setup.sightings.is_empty() {
       // One setup that's canceled whole is taken to have been done again. But over two, the staff
       // may have moved on to a new point with the same name.
@@ -85,7 +104,55 @@ pub fn link(setups: [Setup]) -> Linked {
   linked
 }
 
+// By the book's own day records, all of a run's setups were made on its day.
+pub proof fn a_run_is_one_days_work(records: [Record], run: Run) {
+  claim if Book.of(records) returns book and link(book.setups) returns linked {
+    if linked.loose.has(run) or linked.stretches.any(stretch => stretch == run) {
+      every leg in run.legs { setup_days(records)[leg.setup_number - 1] == run.day() }
+    }
+  }
+}
+
 fn Linked.file(edit self, take finished: Run?) {
   run = finished else return
   if run.has_permanent_ends() { @stretches.push(run) } else { @loose.push(run) }
+}
+
+// The rest of this file defines the claims' terms.
+
+spec fn Linked.is_from(self, setups: [Setup]) -> Bool {
+  (every run in @stretches { run.is_from(setups) }) and every run in @loose { run.is_from(setups) }
+}
+
+// Each leg is what one of the setups measured, and they were made one after another.
+pub spec fn Run.is_from(self, setups: [Setup]) -> Bool {
+  (every leg in @legs {
+    1 <= leg.setup_number <= setups.size and leg.is_from(setups[leg.setup_number - 1])
+  })
+    and every i in 1..@legs.size {
+      is_next(@legs[i - 1].setup_number, @legs[i].setup_number, setups)
+    }
+}
+
+// Nothing comes between the setups with these numbers, except perhaps one that's canceled whole.
+spec fn is_next(earlier: Int, later: Int, setups: [Setup]) -> Bool {
+  later == earlier + 1
+    or (later == earlier + 2
+      and setups.get(earlier) is some(between)
+      and between.sightings.is_empty())
+}
+
+spec fn Linked.times_used(self, setup_number: Int) -> Int {
+  @stretches.sum(run => run.times_used(setup_number))
+    + @loose.sum(run => run.times_used(setup_number))
+}
+
+spec fn Run.times_used(self, setup_number: Int) -> Int {
+  @legs.count(leg => leg.setup_number == setup_number)
+}
+
+spec fn flawed_numbers(setups: [Setup]) -> [Int] {
+  setups
+    .filter(setup => not setup.sightings.is_empty() and not is_usable(setup))
+    .map(setup => setup.number)
 }

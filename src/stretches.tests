@@ -61,3 +61,78 @@ test "no setup is lost or used twice" {
     + found.loose.flat_map(run => run.legs.map(leg => leg.setup_number))
   expect used.sorted() == [1, 2, 3]
 }
+
+// Each differs from the first in just one field.
+table Day    | text: Str {
+  first      | "2026-10-12"
+  next_day   | "2026-10-13"
+  next_month | "2026-11-12"
+  last_year  | "2025-10-12"
+}
+
+table Point | text: Str {
+  a         | "A"
+  turn      | "~T"
+  other     | "~A"
+}
+
+type Fate = kept | half_canceled | canceled
+
+// A setup, which may follow some day records. It starts where the last ended, unless it has `from`.
+data Entry { days: List<Day>, from: Point?, to: Point, fate: Fate }
+
+// The book's runs, as each one's day and setup numbers.
+fn runs_of(entries: [Entry]) -> List<(Text, List<Int>)> {
+  var text = "day {Day.first.text};", at = Point.a
+  for index, entry in entries {
+    for day in entry.days { text += "day {day.text};" }
+    text += "setup; back {index}0 {(entry.from else at).text} 2 9; fore {index}1 {entry.to.text} 1 9;"
+    if entry.fate is not :kept { text += "cancel {index}0;" }
+    if entry.fate is :canceled { text += "cancel {index}1;" } else { at = entry.to }
+  }
+
+  found = link(read_book(text).setups)
+  runs =
+    found.stretches.map(run => run.day_and_setups()) + found.loose.map(run => run.day_and_setups())
+  runs.sorted_by(run => run.1[0])
+}
+
+fn Run.day_and_setups(self) -> (Text, List<Int>) {
+  ("{@day()}", @legs.map(leg => leg.setup_number))
+}
+
+// What `runs_of` should give, by the rules in NOTES.md.
+fn expected_runs(entries: [Entry]) -> List<(Text, List<Int>)> {
+  var runs = List<(Text, List<Int>)>(), today = Day.first, at = Point.a
+  for index, entry in entries {
+    today = entry.days.last() else today
+    if entry.fate is :kept {
+      is_joined = runs.last() is some((day, numbers))
+        and day == today.text
+        and at is not :a
+        and (entry.from else at) == at
+        and entries[numbers[numbers.size - 1]..index] is [] | [Entry { fate: :canceled, .. }]
+      if not is_joined { runs.push((today.text, [])) }
+      runs[runs.size - 1].1.push(index + 1)
+    }
+
+    if entry.fate is not :canceled { at = entry.to }
+  }
+
+  runs
+}
+
+test "runs follow the book's day records, in any order" (entries: List<Entry>) {
+  expect runs_of(entries) == expected_runs(entries)
+}
+
+test "a day record parts two setups only if it changes the day, wherever it comes" {
+  day = each(Day.all)
+  entries = [
+    Entry { days: [], from: none, to: :turn, fate: :kept },
+    Entry { days: each([], [day]), from: none, to: :turn, fate: each(Fate.all) },
+    Entry { days: each([], [day], [day, :first]), from: none, to: :a, fate: :kept },
+  ]
+
+  expect runs_of(entries) == expected_runs(entries)
+}
