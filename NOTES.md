@@ -25,6 +25,7 @@
 - Loops are independent, not all that could be drawn: each stretch that joins connected markers makes one, with the earlier route of fewest setups. Known heights count as coming after all the stretches.
 - A length is the sum of the sight distances. A miss or a spread that equals its allowance passes.
 - A height's route has the fewest doubtful stretches or known heights, and then the fewest setups. So a known height that the loops single out as wrong gives way to a leveled one.
+- Of routes that are equally good, for a loop or a height, the choice never depends on which way a stretch was walked.
 - A marker with no route to a known height has no height, which alone doesn't make the exit code 1.
 - `report` refuses a book that has a setup before any day, a sighting with no setup since the last day record, a reused sighting number, a cancellation of no earlier sighting, or two different known heights for a marker. `pack` and `dump` don't, so that such a book can be mended.
 - Canceling twice and repeating a day record are harmless, and days needn't be in order.

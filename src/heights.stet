@@ -43,7 +43,8 @@ fn best_routes(network: Network, trusts: [Trust]) -> graph.ShortestPaths {
     u32(network.links[index].setup_count() + if trusts[index] is :doubtful { penalty } else { 0 })
   })
 
-  edges = network.links.map(link => (Int(link.from), Int(link.to)))
+  // The lower node comes first, so that a link's direction can't settle a tie.
+  edges = network.links.map(link => (Int(min(link.from, link.to)), Int(max(link.from, link.to))))
   map = graph.Network.undirected(network.names.size, edges)
     else panic("links join the network's nodes")
 

@@ -62,6 +62,26 @@ fn median(values: [i32]) -> i32 {
   i32((Int(sorted[(sorted.size - 1) / 2]) + sorted[sorted.size / 2]) / 2)
 }
 
+// A setup that's done the other way gives the same two readings, exchanged.
+pub proof fn turning_exchanges_the_readings(out: Leg, there: Setup, home: Leg, again: Setup) {
+  require out.is_from(there), home.is_from(again), are_opposite(there, again)
+
+  claim home.back.reading == out.fore.reading and home.fore.reading == out.back.reading
+
+  a_median_ignores_order(
+    home.back.reading,
+    readings(again, :back),
+    out.fore.reading,
+    readings(there, :fore),
+  )
+  a_median_ignores_order(
+    home.fore.reading,
+    readings(again, :fore),
+    out.back.reading,
+    readings(there, :back),
+  )
+}
+
 pub fn Sight.lowest(self) -> Sighting {
   @sightings.min_by(sighting => sighting.reading) else panic("a sight has a sighting")
 }
@@ -114,6 +134,16 @@ spec fn Sight.is_from(self, setup: Setup, side: Side) -> Bool {
     and (every sighting in @sightings { sighting.marker == @marker })
     and is_median(@reading, @sightings.map(sighting => sighting.reading))
     and is_median(@distance, @sightings.map(sighting => i32(sighting.distance)))
+}
+
+// One's backsights read as the other's foresights do, though the repeats may be in any order.
+pub spec fn are_opposite(one: Setup, other: Setup) -> Bool {
+  is_permutation(readings(other, :back), readings(one, :fore))
+    and is_permutation(readings(other, :fore), readings(one, :back))
+}
+
+spec fn readings(setup: Setup, side: Side) -> [i32] {
+  setup.sightings.filter(sighting => sighting.side == side).map(sighting => sighting.reading)
 }
 
 // It's midway between the two middle values, which are the same one if their number is odd.

@@ -71,7 +71,11 @@ fn Routes.shortest(edit self, network: Network, from: Node, to: Node) -> List<St
   if @connected.find(from) != @connected.find(to) { return none }
 
   // Starting from the end with fewer neighbors avoids visiting all of a hub's, such as the datum's.
-  if @best_links[from].size <= @best_links[to].size { return @search_from(network, from, to) }
+  // A tie goes by the nodes, so that the route is the same whichever end is `from`.
+  if (@best_links[from].size, from) <= (@best_links[to].size, to) {
+    return @search_from(network, from, to)
+  }
+
   @search_from(network, to, from).reversed().map(step => step.reversed())
 }
 

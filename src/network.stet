@@ -5,7 +5,8 @@
 import ./records { KnownHeight }
 import ./stretches { Stretch }
 
-// An index into a Network's names.
+// An index into a Network's names. Ties between routes are settled by it, so it mustn't depend on
+// which way a stretch was walked.
 pub type Node = Size
 pub const datum: Node = 0
 
@@ -27,8 +28,7 @@ pub fn Network.of(take stretches: List<Stretch>, known_heights: [KnownHeight]) -
   var nodes = Map<Text, Node>(), links = List<Link>()
   nodes["(datum)"] = datum  // No marker's name has parentheses.
   for stretch in take stretches {
-    from = node_named(edit nodes, stretch.start().name)
-    to = node_named(edit nodes, stretch.end().name)
+    (from, to) = end_nodes(edit nodes, stretch.start().name, stretch.end().name)
     links.push(Link {
       from,
       to,
@@ -46,9 +46,23 @@ pub fn Network.of(take stretches: List<Stretch>, known_heights: [KnownHeight]) -
   Network { names: nodes.keys(), links }
 }
 
+// If both ends are new, they're numbered in the order of their names.
+fn end_nodes(edit nodes: Map<Text, Node>, start: Str, end: Str) -> (Node, Node) {
+  if end < start { _ = node_named(edit nodes, end) }
+  from = node_named(edit nodes, start)
+  (from, node_named(edit nodes, end))
+}
+
 fn node_named(edit nodes: Map<Text, Node>, name: Str) -> Node {
   unused = nodes.size
   nodes.get_or_insert(name, unused)
+}
+
+// Every node but the datum, in the order that the links first name them.
+pub fn Network.markers(self) -> List<Node> {
+  var nodes = Set<Node>()
+  for link in @links { nodes.extend([link.from, link.to]) }
+  nodes.keys().filter(node => node != datum)
 }
 
 // A link, by its index, walked one way or the other.

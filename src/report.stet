@@ -34,8 +34,8 @@ fn table_text(rows: [List<Text>], alignments: [unicode.Align]) -> Text {
 fn heights_table(survey: Survey) -> Text {
   names = survey.network.names
   var rows: List<List<Text>> = [["marker", "height m", "status", "source"]]
-  for node, name in names {
-    if node == datum { continue }
+  for node in survey.network.markers() {
+    name = names[node]
     height = survey.heights.get(node) else {
       rows.push([name, "-", "unknown", "no route to a known height"])
       continue

@@ -1,7 +1,7 @@
 // Links legs through their temporary markers, into stretches between permanent ones.
 import time
 import ./book { Book, Setup, are_numbered, setup_days }
-import ./legs { Flaw, Leg, is_usable }
+import ./legs { Flaw, Leg, are_opposite, is_usable }
 import ./records { Marker, Record }
 
 // Legs that follow on from each other.
@@ -42,6 +42,39 @@ pub proof fn reversing_changes_the_sign(out: Run, home: Run) {
 
   prove home.legs.map(leg => leg.back.reading).sum() == out.legs.map(leg => leg.fore.reading).sum()
   prove home.legs.map(leg => leg.fore.reading).sum() == out.legs.map(leg => leg.back.reading).sum()
+}
+
+// The same, starting from the sightings, with any repeats.
+pub proof fn reversing_the_setups_changes_the_sign(
+  out: Run,
+  there: [Setup],
+  home: Run,
+  again: [Setup],
+) {
+  require out.is_from(there), home.is_from(again), home.legs.size == out.legs.size
+  require every i, leg in home.legs {
+    are_opposite(
+      there[out.legs[out.legs.size - 1 - i].setup_number - 1],
+      again[leg.setup_number - 1],
+    )
+  }
+
+  claim home.rise() == -out.rise()
+
+  spec last = out.legs.size - 1
+  prove every i, leg in home.legs {
+    leg.back.reading == out.legs[last - i].fore.reading
+      and leg.fore.reading == out.legs[last - i].back.reading
+  } by {
+    legs.turning_exchanges_the_readings(
+      out.legs[last - i],
+      there[out.legs[last - i].setup_number - 1],
+      leg,
+      again[leg.setup_number - 1],
+    )
+  }
+
+  reversing_changes_the_sign(out, home)
 }
 
 fn Run.is_continued_by(self, leg: Leg) -> Bool {
