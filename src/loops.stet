@@ -25,6 +25,8 @@ fn allowed_miss(length: Int, tolerance: Tolerance) -> Int {
 // A link whose ends are already connected makes a loop with the shortest route over earlier links.
 // Every other loop in the network is a sum of these, and short loops place an error most closely.
 pub fn find(network: Network, tolerance: Tolerance) -> List<Loop> {
+  claim every circuit in result { circuit.is_in(network) }
+
   var earlier = Routes.new(network.names.size), found = List<Loop>()
   for index, link in network.links {
     if earlier.shortest(network, link.to, link.from) is some(route) {
@@ -38,9 +40,52 @@ pub fn find(network: Network, tolerance: Tolerance) -> List<Loop> {
 }
 
 fn measure(network: Network, take steps: List<Step>, tolerance: Tolerance) -> Loop {
+  // The search that proposes a loop isn't proved, so each one is checked.
+  require returns_to_its_start(network, steps), repeats_no_link(steps)
+  claim result.is_in(network)
+
   length = steps.sum(step => network.links[step.link].length)
   miss = steps.sum(step => network.rise(step))
   Loop { steps, length, miss, allowed: allowed_miss(length, tolerance) }
+}
+
+fn returns_to_its_start(network: Network, steps: [Step]) -> Bool {
+  claim if result { network.is_circuit(steps) }
+
+  last = steps.last() else return false
+  var at = network.end_of(last)
+  for i, step in steps {
+    invariant network.is_route(steps[..i], network.end_of(last), at)
+
+    if network.end_of(step.reversed()) != at { return false }
+    at = network.end_of(step)
+  }
+
+  true
+}
+
+fn repeats_no_link(steps: [Step]) -> Bool {
+  claim if result { are_distinct(steps) }
+
+  var seen = Set<Size>()
+  for i, step in steps {
+    invariant are_distinct(steps[..i]) and every earlier in steps[..i] { seen.has(earlier.link) }
+
+    if seen.has(step.link) { return false }
+    seen.add(step.link)
+  }
+
+  true
+}
+
+pub spec fn Loop.is_in(self, network: Network) -> Bool {
+  network.is_circuit(@steps) and are_distinct(@steps) and @miss == network.rise_along(@steps)
+}
+
+pub spec fn are_distinct(steps: [Step]) -> Bool {
+  every i, step in steps {
+    every j in 0..i { steps[j].link != step.link }
+  }
 }
 
 // Routes over the links that have been added so far.

@@ -50,3 +50,12 @@ test "a perfect survey's loops are unbroken and miss by nothing" (
   ) else panic("links join nodes")
   expect all.size == network.links.size - network.names.size + shape.connected_components().count
 }
+
+test "the check on each loop passes only a closed route that repeats no link" {
+  triangle = network_of([(:a, :b, 0), (:b, :c, 0), (:a, :c, 0)])
+  (ab, bc, ca) = (Step { link: 0 }, Step { link: 1 }, Step { link: 2, is_reversed: true })
+  expect returns_to_its_start(triangle, [ab, bc, ca]) and repeats_no_link([ab, bc, ca])
+  expect not returns_to_its_start(triangle, []) and not returns_to_its_start(triangle, [ab, bc])
+  expect not returns_to_its_start(triangle, [ab, bc, ca.reversed()])
+  expect not repeats_no_link([ab, ab.reversed()])
+}

@@ -22,12 +22,51 @@ pub fn Link.setup_count(self) -> Size {
 }
 
 // The stretches are the first links, in the book's order.
-pub data Network { names: List<Text>, links: List<Link> }
+pub type Network { pub readonly names: List<Text>, pub readonly links: List<Link> }
+  // A marker has just one node,
+  claim every i, name in @names {
+    every j in 0..i { @names[j] != name }
+  }
+  // and each link says what was measured or given.
+  claim every link in @links { link.matches_its_source(@names) }
+
+spec fn Link.matches_its_source(self, names: [Text]) -> Bool {
+  datum < @from < names.size and @to < names.size and match @source {
+    :stretch(stretch) => @to != datum
+      and names[@from] == stretch.legs[0].back.marker.name
+      and names[@to] == stretch.legs[stretch.legs.size - 1].fore.marker.name
+      and @rise
+        == stretch.legs.sum(leg => leg.back.reading) - stretch.legs.sum(leg => leg.fore.reading)
+    :known(known) => names[@from] == known.name and @to == datum and @rise == -known.height
+  }
+}
+
+// It has a link for each stretch and then for each known height, and no others.
+pub spec fn Network.is_from(self, stretches: [Stretch], known_heights: [KnownHeight]) -> Bool {
+  @links.size == stretches.size + known_heights.size
+    and (every i, stretch in stretches { @links[i].source is :stretch(its) and its == stretch })
+    and every i, known in known_heights { @links[stretches.size + i].source == :known(known) }
+}
+
+spec fn are_in_order(nodes: Map<Text, Node>) -> Bool {
+  nodes.size > 0
+    and nodes.keys()[0] == "(datum)"
+    and every i, entry in nodes.entry_list() { entry.value == i }
+}
 
 pub fn Network.of(take stretches: List<Stretch>, known_heights: [KnownHeight]) -> Network {
+  claim result.is_from(old stretches, known_heights)
+
   var nodes = Map<Text, Node>(), links = List<Link>()
   nodes["(datum)"] = datum  // No marker's name has parentheses.
-  for stretch in take stretches {
+  for index, stretch in take stretches {
+    invariant are_in_order(nodes)
+    invariant every link in links { link.matches_its_source(nodes.keys()) }
+    invariant links.size == index
+    invariant every i in 0..index {
+      links[i].source is :stretch(its) and its == (old stretches)[i]
+    }
+
     (from, to) = end_nodes(edit nodes, stretch.start().name, stretch.end().name)
     links.push(Link {
       from,
@@ -38,7 +77,18 @@ pub fn Network.of(take stretches: List<Stretch>, known_heights: [KnownHeight]) -
     })
   }
 
-  for known in known_heights {
+  for index, known in known_heights {
+    invariant are_in_order(nodes)
+    invariant every link in links { link.matches_its_source(nodes.keys()) }
+    invariant links.size == (old stretches).size + index
+    invariant every i, stretch in old stretches {
+      links[i].source is :stretch(its) and its == stretch
+    }
+
+    invariant every i in 0..index {
+      links[(old stretches).size + i].source == :known(known_heights[i])
+    }
+
     from = node_named(edit nodes, known.name)
     links.push(Link { from, to: datum, rise: -Int(known.height), length: 0, source: :known(known) })
   }
@@ -48,12 +98,21 @@ pub fn Network.of(take stretches: List<Stretch>, known_heights: [KnownHeight]) -
 
 // If both ends are new, they're numbered in the order of their names.
 fn end_nodes(edit nodes: Map<Text, Node>, start: Str, end: Str) -> (Node, Node) {
+  proved require are_in_order(nodes)
+  claim are_in_order(nodes), (old nodes).keys().is_prefix_of(nodes.keys())
+  claim result.0 < nodes.size and nodes.keys()[result.0] == start
+  claim result.1 < nodes.size and nodes.keys()[result.1] == end
+
   if end < start { _ = node_named(edit nodes, end) }
   from = node_named(edit nodes, start)
   (from, node_named(edit nodes, end))
 }
 
 fn node_named(edit nodes: Map<Text, Node>, name: Str) -> Node {
+  proved require are_in_order(nodes)
+  claim are_in_order(nodes), (old nodes).keys().is_prefix_of(nodes.keys())
+  claim result < nodes.size and nodes.keys()[result] == name
+
   unused = nodes.size
   nodes.get_or_insert(name, unused)
 }
@@ -86,4 +145,23 @@ pub proof fn a_reversed_step_changes_the_sign(network: Network, step: Step) {
   require step.link < network.links.size
 
   claim network.rise(step.reversed()) == -network.rise(step)
+}
+
+// Each step begins where the one before it ended.
+pub spec fn Network.is_route(self, steps: [Step], from: Node, to: Node) -> Bool {
+  last = steps.last() else return from == to
+  link = @links.get(last.link) else return false
+  (behind, ahead) = if last.is_reversed { (link.to, link.from) } else { (link.from, link.to) }
+  ahead == to and @is_route(steps[..steps.size - 1], from, behind)
+}
+
+pub spec fn Network.is_circuit(self, steps: [Step]) -> Bool {
+  steps.size > 0 and any start in 0..@names.size { @is_route(steps, start, start) }
+}
+
+pub spec fn Network.rise_along(self, steps: [Step]) -> Int { steps.sum(step => @signed_rise(step)) }
+
+spec fn Network.signed_rise(self, step: Step) -> Int {
+  link = @links.get(step.link) else return 0
+  if step.is_reversed { -link.rise } else { link.rise }
 }
