@@ -110,16 +110,22 @@ fn route_text(network: Network, circuit: Loop) -> Text {
 
 fn remeasure_list(survey: Survey) -> Text {
   var text = ""
-  due = List
-    .filled_by(survey.findings.size, link => link)
-    .filter(link => survey.findings[link].trust() is not :checked)
-  for link in due.sorted_by(link => rank(survey.findings[link])) {
+  for link in due_links(survey.findings) {
     text += link_entry(survey.network, link, survey.findings[link])
   }
 
   for run in survey.loose { text += loose_entry(run) }
   for setup in survey.flawed { text += flawed_entry(setup) }
   text
+}
+
+fn due_links(findings: [Finding]) -> List<Int> {
+  claim every link, finding in findings { result.has(link) == (finding.trust() is not :checked) }
+
+  due = List
+    .filled_by(findings.size, link => link)
+    .filter(link => findings[link].trust() is not :checked)
+  due.sorted_by(link => rank(findings[link]))
 }
 
 // The strongest evidence of a bad reading comes first.

@@ -1,11 +1,11 @@
 // Works out all that a book shows: its stretches, loops and heights, and what to remeasure.
 import ./book { Book }
-import ./heights { Height, Trust }
+import ./heights { Height, Trust, are_heights_of }
 import ./loops { Loop, Tolerance }
 import ./network { Link, Network, Node }
 import ./records { Sighting }
 import ./stretches { FlawedSetup, Run }
-import ./suspects { Verdict }
+import ./suspects { Verdict, is_only_cause }
 
 // Both are in instrument units.
 pub data Tolerances { loop_miss: Tolerance, repeat_spread: Tolerance }
@@ -35,6 +35,37 @@ pub data Survey {
 }
 
 pub fn Survey.of(book: Book, tolerances: Tolerances) -> Survey {
+  claim result.findings.size == result.network.links.size
+  claim every circuit in result.loops { circuit.is_in(result.network) }
+  claim are_heights_of(
+    result.heights,
+    result.network,
+    result.findings.map(finding => finding.trust()),
+  )
+
+  // The network has nothing that isn't in the book, and all of its known heights.
+  claim every link in result.network.links {
+    match link.source {
+      :stretch(stretch) => stretch.is_from(book.setups)
+      :known(known) => book.known.has(known)
+    }
+  }
+
+  claim every known in book.known {
+    any link in result.network.links { link.source == :known(known) }
+  }
+
+  // One bad link is never trusted.
+  claim every bad, finding in result.findings {
+    every error: Int {
+      if is_only_cause(result.loops, bad, error) {
+        finding.trust() is :doubtful
+          and finding.verdict is :explains_misses(range)
+          and range.has(error)
+      }
+    }
+  }
+
   stretches.Linked { stretches: measured, loose, flawed } = stretches.link(book.setups)
   network = Network.of(measured, book.known)
   circuits = loops.find(network, tolerances.loop_miss)
@@ -54,6 +85,8 @@ pub fn Survey.needs_remeasuring(self) -> Bool {
 }
 
 fn examine(link: Link, verdict: Verdict, allowed_spread: Tolerance) -> Finding {
+  claim verdict is :on_no_loop or result.verdict == verdict
+
   :stretch(stretch) = link.source else {
     // A known height is believed until a loop contradicts it.
     return Finding {

@@ -5,7 +5,7 @@
 // on, including those that close. Just being on a loop that closes doesn't clear a link, since a
 // long loop allows an error that a short one doesn't.
 import graph
-import ./loops { Loop }
+import ./loops { Loop, are_distinct }
 import ./network { Step }
 
 // By how much a link's rise may be too great, in instrument units. It may be empty.
@@ -42,6 +42,18 @@ type Evidence {
 
 // Returns a verdict for each link.
 pub fn judge(link_count: Size, circuits: [Loop]) -> List<Verdict> {
+  proved require every circuit in circuits { are_distinct(circuit.steps) }
+  claim result.size == link_count
+
+  // One bad link is always named, with a range that has its error.
+  claim every bad in 0..link_count {
+    every error: Int {
+      if is_only_cause(circuits, bad, error) {
+        result[bad] is :explains_misses(range) and range.has(error)
+      }
+    }
+  }
+
   evidence = gather_evidence(link_count, circuits)
   var verdicts = evidence.map(each => if each.closed_count + each.missed_count == 0 {
     Verdict.on_no_loop
@@ -49,12 +61,40 @@ pub fn judge(link_count: Size, circuits: [Loop]) -> List<Verdict> {
     Verdict.cleared
   })
 
-  for group in group_missed(circuits) {
+  groups = group_missed(circuits)
+  for index, group in groups {
+    invariant verdicts.size == link_count
+    invariant every bad in 0..link_count {
+      every error: Int {
+        if index > 0 and is_only_cause(circuits, bad, error) {
+          verdicts[bad] == :explains_misses(evidence[bad].fits_all)
+        }
+      }
+    }
+
     explanations = group[0].steps.filter(step => {
       evidence[step.link].missed_count == group.size and not evidence[step.link].fits_all.is_empty()
     })
 
-    for step in explanations {
+    prove every bad in 0..link_count {
+      every error: Int {
+        if is_only_cause(circuits, bad, error) {
+          any step in explanations { step.link == bad }
+        }
+      }
+    } by {
+      prove group == missed_in(circuits)
+      prove evidence[bad].missed_count == group.size
+      prove evidence[bad].fits_all.has(error)
+      prove is_on(group[0], bad)
+    }
+
+    for i, step in explanations {
+      invariant verdicts.size == link_count
+      invariant every done in explanations[..i] {
+        verdicts[done.link] == :explains_misses(evidence[done.link].fits_all)
+      }
+
       verdicts[step.link] = :explains_misses(evidence[step.link].fits_all)
     }
 
@@ -69,9 +109,46 @@ pub fn judge(link_count: Size, circuits: [Loop]) -> List<Verdict> {
 }
 
 fn gather_evidence(link_count: Size, circuits: [Loop]) -> List<Evidence> {
+  proved require every circuit in circuits { are_distinct(circuit.steps) }
+  claim result.size == link_count
+  claim every link, its in result {
+    its.missed_count == missed_in(circuits).count(circuit => is_on(circuit, link))
+  }
+
+  claim every link, its in result {
+    every error: Int {
+      if every circuit in circuits { fits_error(circuit, link, error) } { its.fits_all.has(error) }
+    }
+  }
+
   var evidence = List.filled(link_count, Evidence {})
-  for circuit in circuits {
-    for step in circuit.steps {
+  for index, circuit in circuits {
+    invariant evidence.size == link_count
+    invariant every link, its in evidence {
+      its.missed_count == missed_in(circuits[..index]).count(done => is_on(done, link))
+    }
+
+    invariant every link, its in evidence {
+      every error: Int {
+        if every each in circuits { fits_error(each, link, error) } { its.fits_all.has(error) }
+      }
+    }
+
+    spec earlier = evidence
+    for i, step in circuit.steps {
+      invariant evidence.size == link_count
+      invariant every link, its in evidence {
+        its.missed_count
+          == earlier[link].missed_count
+            + Int(misses(circuit) and any done in circuit.steps[..i] { done.link == link })
+      }
+
+      invariant every link, its in evidence {
+        every error: Int {
+          if every each in circuits { fits_error(each, link, error) } { its.fits_all.has(error) }
+        }
+      }
+
       fits = errors_that_fit(circuit, step)
       edit link = evidence[step.link]
       link.fits_all = link.fits_all.overlap(fits)
@@ -89,16 +166,64 @@ fn gather_evidence(link_count: Size, circuits: [Loop]) -> List<Evidence> {
 
 // Missed loops that share a link are in one group, since they may share a cause.
 fn group_missed(circuits: [Loop]) -> List<List<Loop>> {
+  claim every link: Size {
+    if missed_in(circuits).size > 0
+        and every circuit in missed_in(circuits) { is_on(circuit, link) } {
+      result.size == 1 and result[0] == missed_in(circuits)
+    }
+  }
+
   missed = circuits.filter(circuit => not circuit.closes())
+  prove missed == missed_in(circuits)
   var related = graph.UnionFind.new(), first_loop_on = Map<Size, Size>()
   for index, circuit in missed {
-    for step in circuit.steps {
+    invariant every j in 0..index {
+      every step in missed[j].steps {
+        first_loop_on.get(step.link) is some(first)
+          and related.smallest_in_set(j) == related.smallest_in_set(first)
+      }
+    }
+
+    for i, step in circuit.steps {
+      invariant every j in 0..index {
+        every done in missed[j].steps {
+          first_loop_on.get(done.link) is some(first)
+            and related.smallest_in_set(j) == related.smallest_in_set(first)
+        }
+      }
+
+      invariant every done in circuit.steps[..i] {
+        first_loop_on.get(done.link) is some(first)
+          and related.smallest_in_set(index) == related.smallest_in_set(first)
+      }
+
       _ = related.union(index, first_loop_on.get_or_insert(step.link, index))
     }
   }
 
+  spec is_one_group = every j in 0..missed.size {
+    related.smallest_in_set(j) == related.smallest_in_set(0)
+  }
+
+  prove every link: Size {
+    if every circuit in missed { is_on(circuit, link) } { is_one_group }
+  }
+
+  spec root = related.smallest_in_set(0)
   var groups = Map<Size, List<Loop>>()
-  for index, circuit in missed { groups.get_or_insert(related.find(index), []).push(circuit) }
+  for index, circuit in missed {
+    invariant if is_one_group {
+      every j in 0..missed.size { related.smallest_in_set(j) == root }
+    }
+
+    invariant if is_one_group {
+      groups.size == min(index, 1)
+        and every key, group in groups { key == root and group == missed[..index] }
+    }
+
+    groups.get_or_insert(related.find(index), []).push(circuit)
+  }
+
   groups.values()
 }
 
@@ -111,3 +236,32 @@ fn uncleared_steps(missed: Loop, evidence: [Evidence]) -> List<Step> {
 
   if steps.is_empty() { missed.steps } else { steps }
 }
+
+// The rest of this file defines the claims' terms.
+
+// Some loops miss, but all would close if this link's rise were less by `error`. The other links
+// needn't be perfect.
+pub spec fn is_only_cause(circuits: [Loop], link: Int, error: Int) -> Bool {
+  (any circuit in circuits { misses(circuit) }) and every circuit in circuits {
+    fits_error(circuit, link, error) and (is_on(circuit, link) or not misses(circuit))
+  }
+}
+
+spec fn fits_error(circuit: Loop, link: Int, error: Int) -> Bool {
+  every step in circuit.steps {
+    step.link != link
+      or -circuit.allowed
+        <= circuit.miss - (if step.is_reversed { -error } else { error })
+        <= circuit.allowed
+  }
+}
+
+spec fn is_on(circuit: Loop, link: Int) -> Bool {
+  any step in circuit.steps { step.link == link }
+}
+
+spec fn misses(circuit: Loop) -> Bool {
+  circuit.miss < -circuit.allowed or circuit.miss > circuit.allowed
+}
+
+spec fn missed_in(circuits: [Loop]) -> [Loop] { circuits.filter(circuit => misses(circuit)) }
