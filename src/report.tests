@@ -1,4 +1,5 @@
-import ./fixtures { read_book }
+import ./fieldwork { Known, Walk, book_of }
+import ./fixtures { Place, read_book }
 
 fn report_of(lines: Str) -> Text {
   render(Survey.of(read_book("day 2026-10-12; {lines}"), survey.Tolerances {
@@ -44,3 +45,108 @@ test "a setup that can't be used is listed with the reason" {
     "setup 2 on 2026-10-12 (not used)\n    its backsights name different markers\n"
   )
 }
+
+fn printed(walks: [Walk], known: Known, loop_miss: loops.Tolerance = 400) -> Text {
+  render(Survey.of(book_of(walks, known), survey.Tolerances { loop_miss, repeat_spread: 50 }))
+}
+
+fn section_of(report: Str, title: Str) -> Text {
+  report.split_text("\n\n").first_where(text => text.starts_with(title))
+    else panic("it's always there")
+}
+
+// The words of each row in a section's table.
+fn rows_of(report: Str, title: Str) -> List<List<Text>> {
+  section_of(report, title).lines()[2..].map(line => line.words().map(word => copy word))
+}
+
+// A height in meters and a miss in millimeters both end in the place of one instrument unit.
+fn units_of(number: Str) -> Int { number.replace(".", "").to_int() else panic("it's a number") }
+
+fn plain_median(readings: [i32]) -> Int {
+  var left = readings.sorted()
+  while left.size > 2 { left = copy left[1..left.size - 1] }
+  left.sum(reading => Int(reading)) / left.size
+}
+
+fn plain_rise(walk: Walk) -> Int {
+  walk.stations.sum(station => plain_median(station.back) - plain_median(station.fore))
+}
+
+fn height_given(known: Known, name: Str) -> Int {
+  known[Int(Place.from_name(name) else panic("it's a place"))] else panic("its height is known")
+}
+
+// The rise from one marker to another, over a stretch that has to join them.
+fn rise_over(walks: [Walk], stretch_number: Str, from: Str, to: Str) -> Int {
+  walk = walks[units_of(stretch_number) - 1]
+  if walk.from.name == from and walk.to.name == to { return plain_rise(walk) }
+  expect walk.from.name == to and walk.to.name == from
+  -plain_rise(walk)
+}
+
+test "a printed rise is the sum of its setups' medians" (walks: List<Walk>, known: Known) {
+  expect rows_of(printed(walks, known), "Stretches")
+      .map(row => (row[2][..], row[3][..], units_of(row[6])))
+    == walks.map(walk => (walk.from.name, walk.to.name, plain_rise(walk)))
+}
+
+test "a printed height is a known one plus the rises along its sources" (
+  walks: List<Walk>,
+  known: Known,
+) {
+  rows = rows_of(printed(walks, known), "Heights")
+  for place in Place.all {
+    is_named =
+      known[Int(place)] is not none or walks.any(walk => walk.from == place or walk.to == place)
+    expect rows.count(row => row[0] == place.name) == Int(is_named)
+  }
+
+  for row in rows {
+    if row[2] != "unknown" {
+      expect units_of(row[1]) == follow_sources(rows, row[0], walks, known, rows.size)
+    }
+  }
+
+  // A marker lacks a height only if nothing leads there.
+  unknown = rows.filter(row => row[2] == "unknown").map(row => row[0])
+  expect Place.all.all(place => known[Int(place)] is none or not unknown.has(place.name))
+  expect walks.all(walk => unknown.has(walk.from.name) == unknown.has(walk.to.name))
+}
+
+fn follow_sources(
+  rows: [List<Text>],
+  name: Str,
+  walks: [Walk],
+  known: Known,
+  steps_left: Int,
+) -> Int {
+  expect steps_left > 0
+  row = rows.first_where(row => row[0] == name) else panic("a source has a row")
+  match row[3..] {
+    ["known", "height"] => height_given(known, name)
+    ["stretch", number, "from", base] => follow_sources(rows, base, walks, known, steps_left - 1)
+      + rise_over(walks, number, base, name)
+    else => panic("a source has a height")
+  }
+}
+
+test "a printed miss is the sum around its printed route" (walks: List<Walk>, known: Known) {
+  for row in rows_of(printed(walks, known), "Loops") {
+    route = row[5..]
+    expect route.size >= 3 and route[0] == route[route.size - 1]
+    var miss = 0
+    for i in 1..route.size by 2 {
+      miss += match (route[i - 1][..], route[i].trim_chars(brackets), route[i + 1][..]) {
+        ("(datum)", "known", to) => height_given(known, to)
+        (from, "known", "(datum)") => -height_given(known, from)
+        (from, number, to) => rise_over(walks, number, from, to)
+      }
+    }
+
+    expect units_of(row[2]) == miss
+    expect row[4] == if miss.abs() <= units_of(row[3]) { "closes" } else { "MISSES" }
+  }
+}
+
+const brackets = ascii_set("[]")
