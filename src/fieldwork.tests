@@ -55,3 +55,37 @@ pub fn book_of(walks: [Walk], known: Known) -> Book {
 
   read_book(text)
 }
+
+// A setup that's done with care. Its rise is wrong by only `noise`, and its repeats agree.
+pub data CarefulStation { fore: i16, climb: i16, noise: i8, repeats: Repeats, meters: Meters }
+pub type Repeats = Int where 1 <= it <= 3
+pub type Meters = Int where 1 <= it <= 655
+
+pub data CarefulWalk { from: Place, to: Place, stations: CarefulStations }
+pub type CarefulStations = List<CarefulStation> where 1 <= it.size <= 4
+
+// Each place's true height, the small error in each height that's known, and the work done there.
+pub data CarefulSurvey { ground: [i16; 5], known_noise: [i8?; 5], plan: List<CarefulWalk> }
+
+pub fn CarefulSurvey.known(self) -> Known {
+  var known: Known = [none; 5]
+  for i, noise in @known_noise { known[i] = noise.map(units => i32(@ground[i]) + units) }
+  known
+}
+
+pub fn CarefulSurvey.walks(self) -> List<Walk> {
+  @plan.map(walk => {
+    var left = Int(@ground[Int(walk.to)]) - @ground[Int(walk.from)], stations = List<Station>()
+    for i, station in walk.stations {
+      climb = if i == walk.stations.size - 1 { left } else { Int(station.climb) }
+      left -= climb
+      stations.push(Station {
+        back: List.filled(station.repeats, i32(climb + station.fore + station.noise)),
+        fore: List.filled(station.repeats, i32(station.fore)),
+        distance: u16(100 * station.meters),
+      })
+    }
+
+    Walk { from: walk.from, to: walk.to, stations }
+  })
+}

@@ -1,5 +1,6 @@
-import ./fieldwork { Known, Walk, book_of }
+import ./fieldwork { CarefulSurvey, Known, Walk, book_of }
 import ./fixtures { Place, read_book }
+import ./records { Side }
 
 fn report_of(lines: Str) -> Text {
   render(Survey.of(read_book("day 2026-10-12; {lines}"), survey.Tolerances {
@@ -150,3 +151,92 @@ test "a printed miss is the sum around its printed route" (walks: List<Walk>, kn
 }
 
 const brackets = ascii_set("[]")
+
+// The least tolerance that lets every loop close, so that the small errors use up all of one's.
+fn tightest_tolerance(walks: [Walk], known: Known) -> loops.Tolerance {
+  var tolerance = 0
+  for row in rows_of(printed(walks, known), "Loops") {
+    (centimeters, miss) = (units_of(row[1]), units_of(row[2]))
+    while tolerance * tolerance * centimeters < miss * miss * 100_000 { tolerance += 1 }
+  }
+
+  expect not printed(walks, known, tolerance).contains("MISSES")
+  tolerance
+}
+
+// The lines under one heading in the Remeasure list.
+fn reasons_for(report: Str, heading: Str) -> List<Text> {
+  lines = section_of(report, "Remeasure").lines()
+  start = lines.find_where(line => line.starts_with("  {heading}")) else return []
+  under = lines[start + 1..]
+  under[..under.find_where(line => not line.starts_with("    ")) else under.size].map(
+    line => copy line.trim()
+  )
+}
+
+// Whether the first reason gives a range, and a direction, that would put right an error.
+fn corrects(reasons: [Text], error: Int) -> Bool {
+  reason = reasons.first() else return false
+  [least, "to", most, "mm", way] = reason.words().list().last_items(5) else return false
+  units_of(least) <= error.abs() <= units_of(most)
+    and way == if error > 0 { "lower" } else { "higher" }
+}
+
+// Its indexes are taken modulo the sizes of their lists.
+data Misreading { walk: u8, station: u8, side: Side, repeat: u8, error: i16 }
+
+test "one bad reading among small errors is printed under Remeasure" (
+  work: CarefulSurvey,
+  bad: Misreading,
+  slack: u8,
+) {
+  var walks = work.walks()
+  if walks.is_empty() { return }
+  tolerance = tightest_tolerance(walks, work.known()) + slack
+
+  index = bad.walk % walks.size
+  good = copy walks[index]
+  at = bad.station % good.stations.size
+  repeats = good.stations[at].back.size
+  repeat = bad.repeat % repeats
+  match bad.side {
+    :back => walks[index].stations[at].back[repeat] += bad.error
+    :fore => walks[index].stations[at].fore[repeat] += bad.error
+  }
+
+  report = printed(walks, work.known(), tolerance)
+  reasons = reasons_for(report, "stretch {index + 1},")
+  misses = report.contains("MISSES")
+  if misses {
+    expect corrects(reasons, plain_rise(walks[index]) - plain_rise(good))
+  }
+
+  if repeats == 3 { expect not misses }
+
+  is_disputed = repeats > 1 and Int(bad.error).abs() > 50
+  expect report.count("differ by") == Int(is_disputed)
+  expect reasons.any(reason => reason.contains("differ by")) == is_disputed
+  if misses and is_disputed {
+    earlier = walks[..index].flat_map(walk => walk.stations) + good.stations[..at]
+    number = earlier.sum(station => 2 * station.back.size) + Int(bad.side) * repeats + repeat + 1
+    expect reasons[1].ends_with("sighting {number} would explain the miss")
+    expect section_of(report, "Remeasure").lines()[1].starts_with("  stretch {index + 1},")
+  }
+}
+
+test "one bad known height among small errors is printed under Remeasure" (
+  work: CarefulSurvey,
+  bad: Place,
+  error: i16,
+) {
+  var known = work.known()
+  height = known[Int(bad)] else return
+  tolerance = tightest_tolerance(work.walks(), known)
+  known[Int(bad)] = height + error
+
+  report = printed(work.walks(), known, tolerance)
+  if report.contains("MISSES") {
+    expect corrects(reasons_for(report, "the known height of {bad.name}"), error)
+    expect rows_of(report, "Heights").all(row => row[0] != bad.name or row[2] != "given")
+  }
+}
