@@ -1,4 +1,4 @@
-import ./fieldwork { CarefulSurvey, Known, Walk, book_of }
+import ./fieldwork { CarefulStation, CarefulSurvey, CarefulWalk, Known, Walk, book_of }
 import ./fixtures { Place, read_book }
 import ./records { Side }
 
@@ -190,6 +190,50 @@ test "one bad reading among small errors is printed under Remeasure" (
   bad: Misreading,
   slack: u8,
 ) {
+  expect_it_listed(work, bad, slack)
+}
+
+test "so is each bad reading in a network of long and short loops" {
+  ends: List<(Place, Place)> = [
+    (:a, :b),
+    (:b, :c),
+    (:d, :c),
+    (:d, :e),
+    (:e, :a),
+    (:b, :a),
+    (:c, :e),
+    (:b, :d),
+  ]
+  plan = List.filled_by(ends.size, i => {
+    station = CarefulStation {
+      fore: -900,
+      climb: 7000,
+      noise: i8(i % 3 * 20 - 15),
+      repeats: 1 + i % 2,
+      meters: if i % 4 == 0 { 400 } else { 5 + i },
+    }
+
+    CarefulWalk { from: ends[i].0, to: ends[i].1, stations: List.filled(1 + i % 3, station) }
+  })
+
+  work = CarefulSurvey {
+    ground: [0, 900, -40, 30_000, 5],
+    known_noise: [9, none, -30, 0, none],
+    plan,
+  }
+
+  bad = Misreading {
+    walk: u8(each(0..ends.size)),
+    station: 1,
+    side: each(Side.all),
+    repeat: each(0, 1),
+    error: each(-3000, -300, -30, 30, 300, 3000),
+  }
+
+  expect_it_listed(work, bad, 0)
+}
+
+fn expect_it_listed(work: CarefulSurvey, bad: Misreading, slack: u8) {
   var walks = work.walks()
   if walks.is_empty() { return }
   tolerance = tightest_tolerance(walks, work.known()) + slack
@@ -239,4 +283,23 @@ test "one bad known height among small errors is printed under Remeasure" (
     expect corrects(reasons_for(report, "the known height of {bad.name}"), error)
     expect rows_of(report, "Heights").all(row => row[0] != bad.name or row[2] != "given")
   }
+}
+
+test "Remeasure lists just what isn't trusted, however much that is" (
+  walks: List<Walk>,
+  known: Known,
+) {
+  found = Survey.of(book_of(walks, known), survey.Tolerances { loop_miss: 400, repeat_spread: 50 })
+  report = render(found)
+  for i, link in found.network.links {
+    heading = if link.source is :known(given) {
+      "the known height of {given.name}"
+    } else {
+      "stretch {i + 1},"
+    }
+
+    expect reasons_for(report, heading).is_empty() == (found.findings[i].trust() is :checked)
+  }
+
+  expect found.needs_remeasuring() == not report.ends_with("Remeasure\n  none\n")
 }
