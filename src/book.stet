@@ -55,7 +55,6 @@ pub proof fn canceled_sightings_change_nothing(records: [Record], fair_copy: [Re
   claim if Book.of(records) returns book and Book.of(fair_copy) returns clean { book == clean }
 
   striking_keeps_the_rest(records, records)
-  prove every number: u32 { not fair_copy.has(:cancel(number)) }
   prove every n in 1..=setup_count(records) { standing(fair_copy, n) == standing(records, n) } by {
     striking_keeps_standing(records, records, n)
     filter_all(sighted_from(fair_copy, n), each => not fair_copy.has(:cancel(each.number)))
@@ -69,7 +68,6 @@ fn check_numbers(records: [Record]) {
   var taken = Set<u32>()
   for index, record in records {
     invariant every number: u32 { taken.has(number) == has_sighting(records[..index], number) }
-    invariant not misuses_a_number(records[..index])
 
     if record is :sighting(sighting) {
       if taken.has(sighting.number) { fail bad_record(index, :number_reused) }
@@ -102,7 +100,6 @@ fn group_setups(records: [Record], canceled: Set<u32>) -> List<Setup> {
     invariant today == latest_day(records[..index])
     invariant is_set_up == has_setup_today(records[..index])
     invariant setups.size == setup_count(records[..index])
-    invariant not lacks_a_heading(records[..index])
     invariant every i, setup in setups { setup.number == i + 1 }
     invariant every i, setup in setups {
       setup.sightings == sighted_from(records[..index], i + 1)

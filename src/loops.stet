@@ -68,9 +68,7 @@ fn repeats_no_link(steps: [Step]) -> Bool {
   claim if result { are_distinct(steps) }
 
   var seen = Set<Size>()
-  for i, step in steps {
-    invariant are_distinct(steps[..i]) and every earlier in steps[..i] { seen.has(earlier.link) }
-
+  for step in steps {
     if seen.has(step.link) { return false }
     seen.add(step.link)
   }

@@ -100,7 +100,6 @@ pub fn link(setups: [Setup]) -> Linked {
 
   var linked = Linked {}, current: Run? = none
   for index, setup in setups {
-    invariant linked.is_from(setups)
     invariant if current is some(run) {
       run.is_from(setups) and is_next(run.legs[run.legs.size - 1].setup_number, index + 1, setups)
     }

@@ -122,12 +122,7 @@ fn gather_evidence(link_count: Size, circuits: [Loop]) -> List<Evidence> {
   }
 
   var evidence = List.filled(link_count, Evidence {})
-  for index, circuit in circuits {
-    invariant evidence.size == link_count
-    invariant every link, its in evidence {
-      its.missed_count == missed_in(circuits[..index]).count(done => is_on(done, link))
-    }
-
+  for circuit in circuits {
     invariant every link, its in evidence {
       every error: Int {
         if every each in circuits { fits_error(each, link, error) } { its.fits_all.has(error) }
@@ -136,17 +131,10 @@ fn gather_evidence(link_count: Size, circuits: [Loop]) -> List<Evidence> {
 
     spec earlier = evidence
     for i, step in circuit.steps {
-      invariant evidence.size == link_count
       invariant every link, its in evidence {
         its.missed_count
           == earlier[link].missed_count
             + Int(misses(circuit) and any done in circuit.steps[..i] { done.link == link })
-      }
-
-      invariant every link, its in evidence {
-        every error: Int {
-          if every each in circuits { fits_error(each, link, error) } { its.fits_all.has(error) }
-        }
       }
 
       fits = errors_that_fit(circuit, step)

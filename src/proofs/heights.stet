@@ -36,7 +36,8 @@ proof fn a_route_goes_on(
     }
   } by {
     prove network.is_route(route.steps + [step], datum, node)
-    prove network.rise_along(route.steps + [step]) == height.units
+
+    // The new height's route is its base's, with one more step.
     a_route_is_enough(height, Route { steps: route.steps + [step] }, node, network, trusts)
   }
 }

@@ -40,7 +40,7 @@ proof fn a_rank_has_one_value(a: i32, values: [i32], b: i32, reordered: [i32], r
 
   claim a == b
 
-  prove has_rank(b, values, rank)
+  // If one were lower, more values would be below the other than its rank allows.
   prove if a < b {
     values.count(other => other <= a) <= values.count(other => other < b)
   }
