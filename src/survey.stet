@@ -55,6 +55,13 @@ pub fn Survey.of(book: Book, tolerances: Tolerances) -> Survey {
     any link in result.network.links { link.source == :known(known) }
   }
 
+  // Nothing that was linked is left out.
+  claim if stretches.link(book.setups) returns linked {
+    result.network.is_from(linked.stretches, book.known)
+      and result.loose == linked.loose
+      and result.flawed == linked.flawed
+  }
+
   // One bad link is never trusted.
   claim every bad, finding in result.findings {
     every error: Int {
