@@ -26,3 +26,8 @@ test "a mistake is reported with its line, and nothing is rounded" {
   expect parse("back 1 A 1 -0.01") fails BadLine { mistake: :bad_distance, .. }
   expect parse("back 1 A 1 655.36") fails BadLine { mistake: :bad_distance, .. }
 }
+
+test "a comment doesn't swallow the records after a lone carriage return" {
+  expect parse("# Namche\rday 2026-10-12\rknown A 1\r") fails BadLine { line_number: 1, .. }
+  expect parse("setup\nfore 2 B 1 9 # misread\rcancel 2\n") fails BadLine { line_number: 2, .. }
+}
