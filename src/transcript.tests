@@ -31,3 +31,45 @@ test "a comment doesn't swallow the records after a lone carriage return" {
   expect parse("# Namche\rday 2026-10-12\rknown A 1\r") fails BadLine { line_number: 1, .. }
   expect parse("setup\nfore 2 B 1 9 # misread\rcancel 2\n") fails BadLine { line_number: 2, .. }
 }
+
+// Whatever Unicode counts as the end of a line.
+table Ending   | text: Str {
+  lf           | "\n"
+  cr_lf        | "\r\n"
+  cr           | "\r"
+  vertical_tab | "\u{b}"
+  form_feed    | "\u{c}"
+  next_line    | "\u{85}"
+  separator    | "\u{2028}"
+  paragraph    | "\u{2029}"
+}
+
+data Line { record: Record?, has_comment: Bool, ending: Ending }
+
+fn expect_all_or_none(lines: [Line]) {
+  var text = ""
+  for line in lines {
+    if line.record is some(record) { text += format_record(record) }
+    if line.has_comment { text += " # नाम्चे #2" }
+    text += line.ending.text
+  }
+
+  parsed = parse(text) catch _ {
+    expect lines.any(line => line.ending is not :lf | :cr_lf)
+    return
+  }
+
+  expect parsed == lines.filter_map(line => line.record)
+}
+
+test "however lines end, all of their records are read or the text is refused" (lines: List<Line>) {
+  expect_all_or_none(lines)
+}
+
+test "that holds for every pair of lines" {
+  expect_all_or_none(List.filled_by(2, _ => Line {
+    record: if each(false, true) { Record.setup } else { none },
+    has_comment: each(false, true),
+    ending: each(Ending.all),
+  }))
+}
