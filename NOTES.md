@@ -29,3 +29,4 @@
 - A marker with no route to a known height has no height, which alone doesn't make the exit code 1.
 - `report` refuses a book that has a setup before any day, a sighting with no setup since the last day record, a reused sighting number, a cancellation of no earlier sighting, or two different known heights for a marker. `pack` and `dump` don't, so that such a book can be mended.
 - Canceling twice and repeating a day record are harmless, and days needn't be in order.
+- `pack` refuses a text whose lines are parted by anything but LF or CR LF, such as a lone CR.

@@ -8,6 +8,7 @@ pub type DistanceMeters = Decimal(2)
 
 pub table Mistake | message: Str {
   bad_record      | "expected day DATE, known NAME HEIGHT, setup, back|fore NUMBER MARKER READING DISTANCE or cancel NUMBER"
+  bad_ending      | "lines have to end with LF or CR LF"
   bad_date        | "expected a date such as 2026-10-12"
   bad_name        | "a name has 1 to 255 ASCII letters, digits or characters of -_./"
   bad_number      | "a sighting's number is from 0 to 4294967295"
@@ -21,6 +22,11 @@ pub data BadLine { line_number: Int, mistake: Mistake }
 pub fn parse(text: Str) -> List<Record> {
   var parsed = List<Record>()
   for index, line in text.trim_prefix("\u{feff}").lines() {
+    // An editor may show two lines here, and a comment in the first would hide the second.
+    if line.trim().chars.any(is_line_break) {
+      fail BadLine { line_number: index + 1, mistake: :bad_ending }
+    }
+
     (content, _) = line.cut('#')
     if content.is_blank() { continue }
     record = parse_record(content) catch mistake {
@@ -31,6 +37,10 @@ pub fn parse(text: Str) -> List<Record> {
   }
 
   parsed
+}
+
+fn is_line_break(c: Char) -> Bool {
+  c is '\r' | '\u{b}' | '\u{c}' | '\u{85}' | '\u{2028}' | '\u{2029}'
 }
 
 fn parse_record(line: Str) -> Record {
