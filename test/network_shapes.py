@@ -1,14 +1,16 @@
 #!/usr/bin/env python3
-"""Checks that a large network is reported quickly, whatever its shape.
+"""Checks that a large network of each shape is reported quickly.
 
-Each takes under a second, and a search that grows with the square of the size takes minutes.
+Each takes about a second or less, and a search that grows with the square of the size takes minutes.
 """
 import os
+import random
 import subprocess
 from pathlib import Path
 
 SIZE = 50_000
 SECONDS_ALLOWED = 20
+rng = random.Random(8848)
 
 
 def check(shape, stretches, known=(0,)):
@@ -24,7 +26,28 @@ def check(shape, stretches, known=(0,)):
     assert report.returncode == 0, shape
 
 
-line = [(i, i + 1) for i in range(SIZE)]
-spokes = [(0, i) for i in range(2, SIZE + 1)]
+def shuffled(items):
+    return rng.sample(items, len(items))
 
-check("wheel", spokes + line)
+
+line = [(i, i + 1) for i in range(SIZE)]
+ring = line + [(SIZE, 0)]
+spokes = [(0, i) for i in range(2, SIZE + 1)]
+shapes = {
+    "ring": ring,
+    "partly-repeated-ring": ring + line[::2],
+    "out-and-back": line + [(end, start) for start, end in reversed(line)],
+    "one-stretch-repeated": [(0, 1)] * SIZE,
+    "ladder": ring + [(i, SIZE - i) for i in range(1, SIZE // 2)],
+    "star": spokes + spokes,
+    "wheel": spokes + line,
+    # This one does grow with the square, since a search can't stay clear of both hubs.
+    "two-hubs": [(hub, i) for hub in (0, 1) for i in range(2, 2000)],
+}
+
+for shape, stretches in shapes.items():
+    check(shape, stretches)
+    check(f"shuffled-{shape}", shuffled(stretches))
+
+# Every known marker is a neighbor of the datum.
+check("benchmarks", line, known=shuffled(range(0, SIZE + 1, 2)))
