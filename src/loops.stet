@@ -1,6 +1,6 @@
 // Finds closed loops, and how far each misses its start.
-import graph
-import ./network { Network, Node, Step }
+import ./network { Network, Step }
+import ./routes { Routes }
 
 // The miss that's allowed in a loop of 1 km, in instrument units. A meter is far beyond any
 // standard.
@@ -27,13 +27,13 @@ fn allowed_miss(length: Int, tolerance: Tolerance) -> Int {
 pub fn find(network: Network, tolerance: Tolerance) -> List<Loop> {
   claim every circuit in result { circuit.is_in(network) }
 
-  var earlier = Routes.new(network.names.size), found = List<Loop>()
+  var earlier = Routes.new(network), found = List<Loop>()
   for index, link in network.links {
-    if earlier.shortest(network, link.to, link.from) is some(route) {
+    if earlier.cheapest(network, link.to, link.from) is some(route) {
       found.push(measure(network, route + [Step { link: index }], tolerance))
     }
 
-    earlier.add(network, index)
+    earlier.add(network, index, u32(link.setup_count()))
   }
 
   found
@@ -84,54 +84,4 @@ pub spec fn are_distinct(steps: [Step]) -> Bool {
   every i, step in steps {
     every j in 0..i { steps[j].link != step.link }
   }
-}
-
-// Routes over the links that have been added so far.
-type Routes {
-  best_links: List<Map<Node, Size>>,  // For each node, the shortest link to each of its neighbors.
-  connected: graph.UnionFind,
-  search: graph.Search,
-}
-
-fn Routes.new(node_count: Size) -> Routes {
-  Routes {
-    best_links: List.filled(node_count, Map<Node, Size>()),
-    connected: graph.UnionFind.new(),
-    search: graph.Search.new(node_count),
-  }
-}
-
-fn Routes.add(edit self, network: Network, index: Size) {
-  link = network.links[index]
-  _ = @connected.union(link.from, link.to)
-  for (node, neighbor) in [(link.from, link.to), (link.to, link.from)] {
-    edit best = @best_links[node].get_or_insert(neighbor, index)
-    if link.setup_count() < network.links[best].setup_count() { best = index }
-  }
-}
-
-fn Routes.shortest(edit self, network: Network, from: Node, to: Node) -> List<Step>? {
-  if @connected.find(from) != @connected.find(to) { return none }
-
-  // Starting from the end with fewer neighbors avoids visiting all of a hub's, such as the datum's.
-  // A tie goes by the nodes, so that the route is the same whichever end is `from`.
-  if (@best_links[from].size, from) <= (@best_links[to].size, to) {
-    return @search_from(network, from, to)
-  }
-
-  @search_from(network, to, from).reversed().map(step => step.reversed())
-}
-
-fn Routes.search_from(edit self, network: Network, from: Node, to: Node) -> List<Step> {
-  // allow(slow-guard): the list that it checks has one item.
-  @search.start([graph.Step { to: from, cost: 0 }])
-  while @search.next() is some((node, _)) and node != to {
-    for neighbor, index in @best_links[node] {
-      cost = u32(network.links[index].setup_count())
-      _ = @search.relax(graph.Step { to: neighbor, cost, edge: u32(index) })
-    }
-  }
-
-  path = @search.paths.path(to) else panic("connected nodes have a route")
-  List.filled_by(path.edges.size, i => network.step_from(path.nodes[i], path.edges[i]))
 }

@@ -1,3 +1,4 @@
+import graph
 import ./fixtures { Measured, Place, measure_exactly, network_of }
 
 fn misses(measured: [Measured], known: Str = "") -> List<Int> {
