@@ -303,3 +303,24 @@ test "Remeasure lists just what isn't trusted, however much that is" (
 
   expect found.needs_remeasuring() == not report.ends_with("Remeasure\n  none\n")
 }
+
+test "a short line that misses is found, in whatever order the heights are given" {
+  // A to B is 40 m long and 2 mm wrong. A to C is over 1 km, which allows that much.
+  known = each("known A 0; known B 0; known C 0", "known A 0; known C 0; known B 0")
+  text = report_of(
+    "{known}; setup; back 1 A 0.002 10; fore 2 ~T 0 10; setup; back 3 ~T 0 10; fore 4 B 0 10; setup; back 5 B 0 500; fore 6 C 0 500"
+  )
+  expect text.contains("0.80  MISSES")
+  expect corrects(reasons_for(text, "stretch 1,"), 200)
+}
+
+test "a loop that misses is found, though a longer one around it was leveled first" {
+  // Four cells in a row. The last is 6 mm wrong, where it allows 4.47 mm and the rim 6.63 mm.
+  var text = ""
+  for i, word in "AB BC CD DE EF FG GH HI IJ JK KA BJ CI DH".words().list() {
+    text += "setup; back {2 * i} {word[..1]} {if word == "EF" { "0.006" } else { "0" }} 125;"
+    text += "fore {2 * i + 1} {word[1..]} 0 125;"
+  }
+
+  expect corrects(reasons_for(report_of(text), "stretch 5,"), 600)
+}
