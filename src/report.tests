@@ -1,4 +1,5 @@
-import ./fieldwork { CarefulStation, CarefulSurvey, CarefulWalk, Known, Walk, book_of }
+import arrays
+import ./fieldwork { CarefulStation, CarefulSurvey, CarefulWalk, Known, Station, Walk, book_of }
 import ./fixtures { Place, read_book }
 import ./records { Side }
 
@@ -323,4 +324,72 @@ test "a loop that misses is found, though a longer one around it was leveled fir
   }
 
   expect corrects(reasons_for(report_of(text), "stretch 5,"), 600)
+}
+
+// The markers at the ends of a stretch or a known height, and its length in centimeters.
+data Span { from: Text, to: Text, length: Int }
+
+// They're in the order of the survey's links.
+fn spans_of(walks: [Walk], known: Known) -> List<Span> {
+  walks.map(walk => Span {
+    from: walk.from.name,
+    to: walk.to.name,
+    length: walk.stations.sum(station => 2 * Int(station.distance)),
+  })
+    + Place.all
+      .filter(place => known[Int(place)] is not none)
+      .map(place => Span { from: place.name, to: "(datum)", length: 0 })
+}
+
+// The length of the shortest of all the loops that could be drawn through one span.
+fn shortest_loop_through(spans: [Span], chosen: Int) -> Int? {
+  var least = Map<Text, Int>()
+  least[spans[chosen].from] = spans[chosen].length
+  for _ in Place.all {
+    for index, span in spans {
+      if index == chosen { continue }
+      for (here, there) in [(span.from, span.to), (span.to, span.from)] {
+        length = (least.get(here) else continue) + span.length
+        if length < (least.get(there) else Int.max_value()) { least[there] = length }
+      }
+    }
+  }
+
+  least.get(spans[chosen].to)
+}
+
+test "each stretch and known height is listed on the shortest loop that it could be on" (
+  walks: List<Walk>,
+  known: Known,
+) {
+  found = Survey.of(book_of(walks, known), survey.Tolerances { loop_miss: 400, repeat_spread: 50 })
+  spans = spans_of(walks, known)
+  for link in 0..spans.size {
+    through = found.loops.filter(circuit => circuit.steps.any(step => step.link == link))
+    expect through.map(circuit => circuit.length).min() == shortest_loop_through(spans, link)
+  }
+
+  // None is listed twice.
+  expect Set.of(found.loops.map(circuit => circuit.steps.map(step => step.link).sorted())).size
+    == found.loops.size
+}
+
+test "the least error that any loop at all could show is printed under Remeasure" (
+  plan: List<(Place, Place, u16)>,
+  is_known: [Bool; 5],
+) {
+  known: Known = arrays.map(is_known, given => if given { i32(0) } else { none })
+  level = plan.map(((from, to, distance)) => Walk {
+    from,
+    to,
+    stations: [Station { back: [0], fore: [0], distance }],
+  })
+
+  for bad in 0..level.size {
+    centimeters = shortest_loop_through(spans_of(level, known), bad) else continue
+    error = (400 * 400 * centimeters / 100_000).isqrt() + 1
+    var walks = copy level
+    walks[bad].stations[0].back[0] = i32(error)
+    expect corrects(reasons_for(printed(walks, known), "stretch {bad + 1},"), error)
+  }
 }
