@@ -12,7 +12,7 @@
 2. Reversing a stretch only changes its sign.
 3. A canceled sighting never affects a height.
 4. Temporary markers from different days are never joined.
-5. If one bad reading makes loops miss, its stretch is among those that I'm told to remeasure.
+5. If one bad reading is enough to make any loop miss, its stretch is among those that I'm told to remeasure.
 6. A book that's damaged or cut short never gives heights.
 7. A book is never overwritten.
 
@@ -22,7 +22,7 @@
 - A stretch is listed when its repeats disagree, even if the median outvotes the bad one. Canceling that sighting settles it.
 - A setup that lacks a side, or names two markers on one side, isn't used and ends its run.
 - A run that doesn't begin and end on permanent markers isn't used, and a marker that only such runs reach isn't under Heights.
-- Loops are independent, not all that could be drawn: each stretch that joins connected markers makes one, with the earlier route of fewest setups. Known heights count as coming after all the stretches.
+- Not every loop that could be drawn is listed. Each stretch that joins connected markers makes one, with the earlier route of fewest setups, and known heights count as coming after all the stretches. Then, if a stretch or known height could be on a shorter loop than any of those, its shortest is added.
 - A length is the sum of the sight distances. A miss or a spread that equals its allowance passes.
 - A height's route has the fewest doubtful stretches or known heights, and then the fewest setups. So a known height that the loops single out as wrong gives way to a leveled one.
 - Of routes that are equally good, for a loop or a height, the choice never depends on which way a stretch was walked.

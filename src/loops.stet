@@ -22,14 +22,22 @@ fn allowed_miss(length: Int, tolerance: Tolerance) -> Int {
   Int(i128(tolerance * tolerance) * length / centimeters_per_km).isqrt()
 }
 
-// A link whose ends are already connected makes a loop with the shortest route over earlier links.
-// Every other loop in the network is a sum of these, and short loops place an error most closely.
+// Every loop in the network is a sum of these, and each link is on the shortest one that it can be.
 pub fn find(network: Network, tolerance: Tolerance) -> List<Loop> {
+  claim every circuit in result { circuit.is_in(network) }
+
+  independent = independent_loops(network, tolerance)
+  shorter = shorter_loops(network, independent, tolerance)
+  independent + shorter
+}
+
+// A link whose ends are already connected makes a loop with the earlier route of fewest setups.
+fn independent_loops(network: Network, tolerance: Tolerance) -> List<Loop> {
   claim every circuit in result { circuit.is_in(network) }
 
   var earlier = Routes.new(network), found = List<Loop>()
   for index, link in network.links {
-    if earlier.cheapest(network, link.to, link.from) is some(route) {
+    if earlier.around(network, index) is some(route) {
       found.push(measure(network, route + [Step { link: index }], tolerance))
     }
 
@@ -37,6 +45,60 @@ pub fn find(network: Network, tolerance: Tolerance) -> List<Loop> {
   }
 
   found
+}
+
+// The independent loops may have a link only on long ones, which allow an error that a short one
+// would show. These are the shortest loops through such links.
+fn shorter_loops(network: Network, independent: [Loop], tolerance: Tolerance) -> List<Loop> {
+  claim every circuit in result { circuit.is_in(network) }
+
+  var all = Routes.new(network)
+  for index, link in network.links {
+    // The search can't tell apart stretches of over 42,949 km, but the loop's own length is exact.
+    all.add(network, index, u32.of(link.length) else u32.max_value())
+  }
+
+  var shortest = List.filled(network.links.size, Int.max_value()), found = List<Loop>()
+  for circuit in independent { note_length(edit shortest, circuit) }
+  for index in one_link_per_series(network.links.size, independent) {
+    route = all.around(network, index) else panic("the link is on a loop")
+    circuit = measure(network, route + [Step { link: index }], tolerance)
+    if circuit.length < shortest[index] {
+      note_length(edit shortest, circuit)
+      found.push(circuit)
+    }
+  }
+
+  found
+}
+
+// `shortest` has the length of each link's shortest loop so far.
+fn note_length(edit shortest: [Int], circuit: Loop) {
+  for step in circuit.steps {
+    shortest[step.link] = min(shortest[step.link], circuit.length)
+  }
+}
+
+// Links are in series if they're on the same independent loops. Then any loop has all of them or
+// none, so one search does for them all. Series 0 has the links that are on no loop.
+fn one_link_per_series(link_count: Size, independent: [Loop]) -> List<Size> {
+  var series_of = List.filled(link_count, 0), series_count = 1
+  for circuit in independent {
+    // The part of each series that's on this loop becomes a new one.
+    var parts = Map<Int, Int>()
+    for step in circuit.steps {
+      series_of[step.link] = parts.get_or_insert(series_of[step.link], series_count + parts.size)
+    }
+
+    series_count += parts.size
+  }
+
+  var first_links = Map<Int, Size>()
+  for link, series in series_of {
+    if series != 0 and not first_links.has(series) { first_links[series] = link }
+  }
+
+  first_links.values()
 }
 
 fn measure(network: Network, take steps: List<Step>, tolerance: Tolerance) -> Loop {

@@ -1,5 +1,6 @@
 import graph
-import ./fixtures { Measured, Place, measure_exactly, network_of }
+import ./fixtures { Measured, Place, measure_exactly, network_of, read_book }
+import ./stretches
 
 fn misses(measured: [Measured], known: Str = "") -> List<Int> {
   find(network_of(measured, known), 400).map(found => found.miss)
@@ -49,7 +50,8 @@ test "a perfect survey's loops are unbroken and miss by nothing" (
     network.names.size,
     network.links.map(link => (Int(link.from), Int(link.to))),
   ) else panic("links join nodes")
-  expect all.size == network.links.size - network.names.size + shape.connected_components().count
+  expect independent_loops(network, 0).size
+    == network.links.size - network.names.size + shape.connected_components().count
 }
 
 test "the check on each loop passes only a closed route that repeats no link" {
@@ -59,4 +61,15 @@ test "the check on each loop passes only a closed route that repeats no link" {
   expect not returns_to_its_start(triangle, []) and not returns_to_its_start(triangle, [ab, bc])
   expect not returns_to_its_start(triangle, [ab, bc, ca.reversed()])
   expect not repeats_no_link([ab, ab.reversed()])
+}
+
+test "a stretch that's too long for the search to weigh still has its exact loop" {
+  var text = "day 2026-10-12;"
+  for i in 0..33_000 {
+    text += "setup; back {2 * i} {if i == 0 { "A" } else { "~T" }} 0 655; fore {2 * i + 1} ~T 0 655;"
+  }
+
+  book = read_book("{text} setup; back 66000 ~T 0 0; fore 66001 A 0 0")
+  network = Network.of(stretches.link(book.setups).stretches, [])
+  expect find(network, 400).map(found => found.length) == [4_323_000_000]
 }

@@ -1,4 +1,4 @@
-// Finds the cheapest route between two nodes, over the links that have been added so far.
+// Finds the cheapest other route between a link's ends, over the links that have been added so far.
 import arrays
 import graph
 import ./network { Network, Node, Step }
@@ -6,15 +6,30 @@ import ./network { Network, Node, Step }
 // A link, by its index, and what it costs to walk it.
 data Way { link: Size, cost: u32 }
 
+// The two cheapest ways between a pair of neighbors. A route avoids one link, so it needs no more.
+data Ways { best: Way, spare: Way? = none }
+
+fn Ways.add(edit self, way: Way) {
+  if way.cost < @best.cost {
+    @spare = replace(edit @best, way)
+  } else if way.cost < (@spare?.cost else Int.max_value()) {
+    @spare = way
+  }
+}
+
+fn Ways.without(self, link: Size) -> Way? {
+  if @best.link == link { @spare } else { @best }
+}
+
 pub type Routes {
-  ways: List<Map<Node, Way>>,   // For each node, the cheapest way to each of its neighbors.
+  ways: List<Map<Node, Ways>>,  // From each node to each of its neighbors.
   searches: [graph.Search; 2],  // One for each end of a route.
 }
 
 pub fn Routes.new(network: Network) -> Routes {
   node_count = network.names.size
   Routes {
-    ways: List.filled(node_count, Map<Node, Way>()),
+    ways: List.filled(node_count, Map<Node, Ways>()),
     searches: [graph.Search.new(node_count), graph.Search.new(node_count)],
   }
 }
@@ -23,15 +38,21 @@ pub fn Routes.add(edit self, network: Network, index: Size, cost: u32) {
   link = network.links[index]
   way = Way { link: index, cost }
   for (node, neighbor) in [(link.from, link.to), (link.to, link.from)] {
-    edit best = @ways[node].get_or_insert(neighbor, way)
-    if cost < best.cost { best = way }
+    if edit @ways[node].get(neighbor) is some(ways) {
+      ways.add(way)
+    } else {
+      @ways[node][neighbor] = Ways { best: way }
+    }
   }
 }
 
-pub fn Routes.cheapest(edit self, network: Network, from: Node, to: Node) -> List<Step>? {
-  // The lower node comes first, so that a tie goes the same way whichever end is `from`.
-  middle = try @meet([min(from, to), max(from, to)])
-  (near, far) = if from <= to { (0, 1) } else { (1, 0) }
+// The route from a link's end back to its start, which doesn't use that link.
+pub fn Routes.around(edit self, network: Network, index: Size) -> List<Step>? {
+  link = network.links[index]
+
+  // The lower node comes first, so that a tie doesn't depend on which way the link was walked.
+  middle = try @meet([min(link.from, link.to), max(link.from, link.to)], avoided: index)
+  (near, far) = if link.to <= link.from { (0, 1) } else { (1, 0) }
   @steps_to(network, near, middle)
     + @steps_to(network, far, middle).reversed().map(step => step.reversed())
 }
@@ -41,7 +62,7 @@ pub fn Routes.cheapest(edit self, network: Network, from: Node, to: Node) -> Lis
 data Front { node: Node, cost: Int, ways_tried: Int }
 
 // Searches from both ends, and returns a node where they meet on a cheapest route.
-fn Routes.meet(edit self, ends: [Node; 2]) -> Node? {
+fn Routes.meet(edit self, ends: [Node; 2], avoided: Size) -> Node? {
   var fronts = [@start(0, ends[0]), @start(1, ends[1])]
   if ends[0] == ends[1] { return ends[0] }
 
@@ -51,7 +72,8 @@ fn Routes.meet(edit self, ends: [Node; 2]) -> Node? {
     // datum's.
     work = arrays.map(fronts, front => front.ways_tried + @ways[front.node].size)
     side = if work[0] <= work[1] { 0 } else { 1 }
-    for neighbor, way in @ways[fronts[side].node] {
+    for neighbor, ways in @ways[fronts[side].node] {
+      way = ways.without(avoided) else continue
       step = graph.Step { to: neighbor, cost: way.cost, edge: u32(way.link) }
       if not @searches[side].relax(step) { continue }
       rest = @searches[1 - side].paths.cost(neighbor) else continue
