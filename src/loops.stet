@@ -24,7 +24,7 @@ fn allowed_miss(length: Int, tolerance: Tolerance) -> Int {
 
 // Every loop in the network is a sum of these, and each link is on the shortest one that it can be.
 pub fn find(network: Network, tolerance: Tolerance) -> List<Loop> {
-  claim every circuit in result { circuit.is_in(network) }
+  claim every circuit in result { circuit.is_in(network) and circuit.is_held_to(tolerance) }
 
   independent = independent_loops(network, tolerance)
   shorter = shorter_loops(network, independent, tolerance)
@@ -33,7 +33,7 @@ pub fn find(network: Network, tolerance: Tolerance) -> List<Loop> {
 
 // A link whose ends are already connected makes a loop with the earlier route of fewest setups.
 fn independent_loops(network: Network, tolerance: Tolerance) -> List<Loop> {
-  claim every circuit in result { circuit.is_in(network) }
+  claim every circuit in result { circuit.is_in(network) and circuit.is_held_to(tolerance) }
 
   var earlier = Routes.new(network), found = List<Loop>()
   for index, link in network.links {
@@ -50,7 +50,7 @@ fn independent_loops(network: Network, tolerance: Tolerance) -> List<Loop> {
 // The independent loops may have a link only on long ones, which allow an error that a short one
 // would show. These are the shortest loops through such links.
 fn shorter_loops(network: Network, independent: [Loop], tolerance: Tolerance) -> List<Loop> {
-  claim every circuit in result { circuit.is_in(network) }
+  claim every circuit in result { circuit.is_in(network) and circuit.is_held_to(tolerance) }
 
   var all = Routes.new(network)
   for index, link in network.links {
@@ -104,7 +104,7 @@ fn one_link_per_series(link_count: Size, independent: [Loop]) -> List<Size> {
 fn measure(network: Network, take steps: List<Step>, tolerance: Tolerance) -> Loop {
   // The search that proposes a loop isn't proved, so each one is checked.
   require returns_to_its_start(network, steps), repeats_no_link(steps)
-  claim result.is_in(network)
+  claim result.is_in(network) and result.is_held_to(tolerance)
 
   length = steps.sum(step => network.links[step.link].length)
   miss = steps.sum(step => network.rise(step))
@@ -140,6 +140,13 @@ fn repeats_no_link(steps: [Step]) -> Bool {
 
 pub spec fn Loop.is_in(self, network: Network) -> Bool {
   network.is_circuit(@steps) and are_distinct(@steps) and @miss == network.rise_along(@steps)
+}
+
+// It's allowed the tolerance times the square root of its length in km, rounded down.
+pub spec fn Loop.is_held_to(self, tolerance: Int) -> Bool {
+  @allowed >= 0
+    and @allowed * @allowed * 100_000 <= tolerance * tolerance * @length
+    and (@allowed + 1) * (@allowed + 1) * 100_000 > tolerance * tolerance * @length
 }
 
 pub spec fn are_distinct(steps: [Step]) -> Bool {

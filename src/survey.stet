@@ -37,6 +37,7 @@ pub data Survey {
 pub fn Survey.of(book: Book, tolerances: Tolerances) -> Survey {
   claim result.findings.size == result.network.links.size
   claim every circuit in result.loops { circuit.is_in(result.network) }
+  claim every circuit in result.loops { circuit.is_held_to(tolerances.loop_miss) }
   claim are_heights_of(
     result.heights,
     result.network,
