@@ -3,9 +3,13 @@
 ## Open questions
 - **What is the real instrument's format?** SPEC.md gives none, and no old reader or book came with it. c/level_records.h defines one, with heights in units of 0.01 mm.
 - **When are two temporary markers of one day the same point?** SPEC.md says that names are reused, but only rules out joining across days. We join them only from one setup's foresight to the next setup's backsight, since a missed join is reported and a false one gives a wrong height. So a junction or an overnight stop needs a permanent marker.
-- **Was a setup that's canceled whole done again?** We assume so for one such setup, and join its neighbors if their names match. Two in a row end the run. The guess is wrong if a crew gives consecutive points one name and cancels a setup without redoing it, and then only a loop shows it.
+- **Was a setup that's canceled whole done again?** We assume so for one such setup, and join its neighbors if their names match. Two in a row end the run, even if both were done again, so its far marker loses that height. The guess is wrong if a crew gives consecutive points one name and cancels a setup without redoing it. Then the height is wrong, and only a loop shows it. Ending the run at every canceled setup would rule that out, but any false start would cost a stretch.
 - **How much error is allowed?** We allow a loop 4 mm times the square root of its length in km, and repeated sightings a spread of 0.5 mm. Options change both.
 - **Should a loop's miss be spread over its heights?** We don't adjust, since SPEC.md asks for exact sums.
+- **Should a height be `checked` when all of its loops miss?** It is, if one error elsewhere explains them. But two like errors, such as 1 m in each of two neighboring loops, put the blame on the stretch between the loops, and the wrong heights read `checked` until that's remeasured. Calling them doubtful would also cast doubt on good heights whenever there's just one error.
+- **Should small errors be tested on every possible loop?** Only the listed ones are. Of three runs of one stretch that read 0, +3.9 and -3.9 mm, where 4 mm is allowed, each of the last two is compared with the first, and all pass.
+- **Should a marker with no height make the exit code 1?** It doesn't, so that a book with no known height can still pass. But a misspelled name in a `known` record then leaves every leveled marker `unknown`, with nothing under Remeasure.
+- **Should text that's recovered from a damaged book be marked?** It isn't. `dump` exits with 2, but `pack` accepts its output, and a sighting whose cancellation was lost then counts. A last line that `pack` refuses until someone deletes it would stop that.
 
 ## Rules that must always hold
 1. A height difference is the exact sum of its setups, in whole instrument units.
@@ -20,6 +24,7 @@
 - Setups are numbered from 1 through the book, including canceled ones. A record's number in a message is its line in `dump`.
 - The median of an even number of repeats is midway between the middle two, rounded toward zero to a whole unit. Nothing else in a height is rounded.
 - A stretch is listed when its repeats disagree, even if the median outvotes the bad one. Canceling that sighting settles it.
+- A `setup` record with no sightings counts as a setup that's canceled whole.
 - A setup that lacks a side, or names two markers on one side, isn't used and ends its run.
 - A run that doesn't begin and end on permanent markers isn't used, and a marker that only such runs reach isn't under Heights.
 - Not every loop that could be drawn is listed. Each stretch that joins connected markers makes one, with the earlier route of fewest setups, and known heights count as coming after all the stretches. Then, if a stretch or known height could be on a shorter loop than any of those, its shortest is added.
@@ -28,5 +33,5 @@
 - Of routes that are equally good, for a loop or a height, the choice never depends on which way a stretch was walked.
 - A marker with no route to a known height has no height, which alone doesn't make the exit code 1.
 - `report` refuses a book that has a setup before any day, a sighting with no setup since the last day record, a reused sighting number, a cancellation of no earlier sighting, or two different known heights for a marker. `pack` and `dump` don't, so that such a book can be mended.
-- Canceling twice and repeating a day record are harmless, and days needn't be in order.
+- Canceling twice and repeating a day record between setups are harmless, and days needn't be in order.
 - `pack` refuses a text whose lines are parted by anything but LF or CR LF, such as a lone CR.
