@@ -1,4 +1,3 @@
-import arrays
 import ./fieldwork { CarefulStation, CarefulSurvey, CarefulWalk, Known, Station, Walk, book_of }
 import ./fixtures { Place, read_book }
 import ./records { Side }
@@ -378,7 +377,11 @@ test "the least error that any loop at all could show is printed under Remeasure
   plan: List<(Place, Place, u16)>,
   is_known: [Bool; 5],
 ) {
-  known: Known = arrays.map(is_known, given => if given { i32(0) } else { none })
+  var known: Known = [none; 5]
+  for i, is_given in is_known {
+    known[i] = if is_given { i32(0) } else { none }
+  }
+
   level = plan.map(((from, to, distance)) => Walk {
     from,
     to,

@@ -1,5 +1,4 @@
 // Finds the cheapest other route between a link's ends, over the links that have been added so far.
-import arrays
 import graph
 import ./network { Network, Node, Step }
 
@@ -70,7 +69,7 @@ fn Routes.meet(edit self, ends: [Node; 2], avoided: Size) -> Node? {
   while fronts[0].cost + fronts[1].cost < least {
     // The side with less to do goes on, which avoids trying all of a hub's ways, such as the
     // datum's.
-    work = arrays.map(fronts, front => front.ways_tried + @ways[front.node].size)
+    work = [@work_after(fronts[0]), @work_after(fronts[1])]
     side = if work[0] <= work[1] { 0 } else { 1 }
     for neighbor, ways in @ways[fronts[side].node] {
       way = ways.without(avoided) else continue
@@ -90,6 +89,8 @@ fn Routes.meet(edit self, ends: [Node; 2], avoided: Size) -> Node? {
 
   middle
 }
+
+fn Routes.work_after(self, front: Front) -> Int { front.ways_tried + @ways[front.node].size }
 
 fn Routes.start(edit self, side: Size, end: Node) -> Front {
   // allow(slow-guard): the list that it checks has one item.
