@@ -100,3 +100,32 @@ test "a book that contradicts itself gets no report" with scenarios {
       == refusal("book: record 6: no earlier sighting has the number that's canceled")
   })
 }
+
+const damage_mark = "damaged here: check for lost cancellations, then delete this line\n"
+
+test "text from a book that's cut inside a cancellation doesn't pack" with scenarios {
+  with_tool(() => {
+    intact = """
+      day 2026-10-12
+      known A 100.00000
+      setup
+      back 1 A 1.50000 20.00
+      fore 2 B 0.90000 20.00
+      fore 3 B 0.50000 20.00
+
+      """
+    pack_book("{intact}cancel 2")
+    whole = read_file_bytes("book") else panic("it was just packed")
+    write_file("cut", whole[..whole.size - 7])
+    dumped = run_command("dump cut")
+    write_file("recovered", dumped.stdout)
+    expect run_command("pack recovered -o again") == refusal(
+      "recovered: line 7: this text is from a damaged book, so check for lost cancellations, then delete this line"
+    )
+    expect read_file_bytes("again") is none
+    expect dumped == CommandResult {
+      ..refusal("cut: record 7, at byte 83: the book is cut short"),
+      stdout: intact + damage_mark,
+    }
+  })
+}
