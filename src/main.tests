@@ -2,6 +2,7 @@
 import server/scenarios {
   CommandResult, check_all_or_nothing, check_concurrent, read_file_bytes, run_command, write_file,
 }
+import ./records { Record }
 
 const one_setup =
   "day 2026-10-12\nknown A 2860.00000\nsetup\nback 1 A 2.00000 20.00\nfore 2 B 0.50000 20.00\n"
@@ -127,5 +128,69 @@ test "text from a book that's cut inside a cancellation doesn't pack" with scena
       ..refusal("cut: record 7, at byte 83: the book is cut short"),
       stdout: intact + damage_mark,
     }
+  })
+}
+
+// What may befall a book's bytes. Positions are taken modulo the book's size.
+type Mishap = cut(u16) | changed(u16, Flips) | lost(u16) | added(u16, u8)
+type Flips = u8 where it != 0
+
+fn Mishap.done_to(self, book: [u8]) -> List<u8> {
+  var bytes = copy book
+  match self {
+    :cut(at) => bytes.truncate(at % book.size)
+    :changed(at, flips) => bytes[at % book.size] ^= flips
+    :lost(at) => _ = bytes.remove(at % book.size)
+    :added(at, byte) => bytes.insert(at % (book.size + 1), byte)
+  }
+
+  bytes
+}
+
+fn expect_no_silent_recovery(written: [Record], mishap: Mishap) {
+  book = mishap.done_to(Packed.encode(written))
+  with_tool(() => {
+    write_file("damaged", book)
+    dumped = run_command("dump damaged")
+    expect dumped.exit_code == 2
+    if not book.starts_with("LVB1") {
+      expect dumped == refusal("damaged: this isn't a level book")
+      return
+    }
+
+    write_file("recovered", dumped.stdout)
+    packing = run_command("pack recovered -o again")
+    expect packing.exit_code == 2 and read_file_bytes("again") is none
+    lines = dumped.stdout.lines()
+    expect packing.stderr.contains("line {lines.size}: ")
+
+    // Once that line is deleted, the records before the damage pack as they were written.
+    pack_book(dumped.stdout.strip_suffix(damage_mark) else panic("the mark comes last"))
+    expect read_file_bytes("book") == Packed.encode(written[..lines.size - 1])
+  })
+}
+
+test "a damaged book's dump never packs as it stands" (written: List<Record>, mishap: Mishap)
+    with scenarios {
+  expect_no_silent_recovery(written, mishap)
+}
+
+test "that holds wherever the damage is, from before the first record to after the last"
+    with scenarios {
+  written = transcript.parse("setup\ncancel 2")
+  at = u16(each(0..=Packed.encode(written).size))
+  expect_no_silent_recovery(
+    written,
+    each(Mishap.cut(at), :changed(at, 1), :lost(at), :added(at, 'U')),
+  )
+}
+
+test "a sound book's dump always packs to the same book" (written: List<Record>) with scenarios {
+  with_tool(() => {
+    write_file("sound", Packed.encode(written))
+    dumped = run_command("dump sound")
+    expect dumped.exit_code == 0
+    pack_book(dumped.stdout)
+    expect read_file_bytes("book") == read_file_bytes("sound")
   })
 }
