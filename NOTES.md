@@ -9,7 +9,6 @@
 - **Should a height be `checked` when all of its loops miss?** It is, if one error elsewhere explains them. But two like errors, such as 1 m in each of two neighboring loops, put the blame on the stretch between the loops, and the wrong heights read `checked` until that's remeasured. Calling them doubtful would also cast doubt on good heights whenever there's just one error.
 - **Should small errors be tested on every possible loop?** Only the listed ones are. Of three runs of one stretch that read 0, +3.9 and -3.9 mm, where 4 mm is allowed, each of the last two is compared with the first, and all pass.
 - **Should a marker with no height make the exit code 1?** It doesn't, so that a book with no known height can still pass. But a misspelled name in a `known` record then leaves every leveled marker `unknown`, with nothing under Remeasure.
-- **Should text that's recovered from a damaged book be marked?** It isn't. `dump` exits with 2, but `pack` accepts its output, and a sighting whose cancellation was lost then counts. A last line that `pack` refuses until someone deletes it would stop that.
 
 ## Rules that must always hold
 1. A height difference is the exact sum of its setups, in whole instrument units.
@@ -19,6 +18,7 @@
 5. If one bad reading is enough to make any loop miss, its stretch is among those that I'm told to remeasure.
 6. A book that's damaged or cut short never gives heights.
 7. A book is never overwritten.
+8. What `dump` prints from a damaged book never packs as it stands, and what it prints from a sound book always packs to the same records.
 
 ## Other rules
 - Setups are numbered from 1 through the book, including canceled ones. A record's number in a message is its line in `dump`.
@@ -35,3 +35,6 @@
 - `report` refuses a book that has a setup before any day, a sighting with no setup since the last day record, a reused sighting number, a cancellation of no earlier sighting, or two different known heights for a marker. `pack` and `dump` don't, so that such a book can be mended.
 - Canceling twice and repeating a day record between setups are harmless, and days needn't be in order.
 - `pack` refuses a text whose lines are parted by anything but LF or CR LF, such as a lone CR.
+- `pack` reports a text's first `damaged` line ahead of any other mistake in it.
+- A file that doesn't begin with the whole header isn't a level book, even if it once was. `dump` prints nothing for it, and an empty text packs as an empty book.
+- If `dump` exits with 3, its text is incomplete, and may lack the `damaged` line as well as records.

@@ -90,7 +90,7 @@ fn print_report(file: cli.File, options: ReportOptions) -> Exit {
 // It prints the intact part of a damaged book too, so that a day's work can be recovered.
 fn dump(file: cli.File) -> Exit {
   records = Packed.decode(read_input(file)) catch Damage(damage) {
-    print(transcript.format(damage.intact))
+    if damage.fault is not :not_a_book { print(transcript.format_damaged(damage.intact)) }
     fail damaged(file, damage)
   }
 

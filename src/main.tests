@@ -7,6 +7,8 @@ import ./records { Record }
 const one_setup =
   "day 2026-10-12\nknown A 2860.00000\nsetup\nback 1 A 2.00000 20.00\nfore 2 B 0.50000 20.00\n"
 
+const damage_mark = "damaged here: check for lost cancellations, then delete this line\n"
+
 fn with_tool(scene: fn()) {
   scenarios.run(
     main,
@@ -49,7 +51,7 @@ test "a book that's cut short is an error, but its records can be recovered" wit
     whole = read_file_bytes("book") else panic("it was just packed")
     write_file("cut", whole[..whole.size - 5])
     cut_short = refusal("cut: record 6, at byte 65: the book is cut short")
-    expect run_command("dump cut") == CommandResult { ..cut_short, stdout: one_setup }
+    expect run_command("dump cut") == CommandResult { ..cut_short, stdout: one_setup + damage_mark }
     expect run_command("report cut") == cut_short
   })
 }
@@ -102,8 +104,6 @@ test "a book that contradicts itself gets no report" with scenarios {
   })
 }
 
-const damage_mark = "damaged here: check for lost cancellations, then delete this line\n"
-
 test "text from a book that's cut inside a cancellation doesn't pack" with scenarios {
   with_tool(() => {
     intact = """
@@ -127,6 +127,18 @@ test "text from a book that's cut inside a cancellation doesn't pack" with scena
     expect dumped == CommandResult {
       ..refusal("cut: record 7, at byte 83: the book is cut short"),
       stdout: intact + damage_mark,
+    }
+  })
+}
+
+test "a damaged book's text is marked, however little of it is intact" with scenarios {
+  with_tool(() => {
+    write_file("header", "LVB1")
+    expect run_command("dump header").stdout == damage_mark
+    write_file("one", "LVB1K\u{1a}\u{4}\u{c}\u{11}\u{5}LUKLA\u{1a}%Mu")
+    expect run_command("dump one") == CommandResult {
+      ..refusal("one: record 2, at byte 19: the book is cut short"),
+      stdout: "known LUKLA 2860.00154\n{damage_mark}",
     }
   })
 }

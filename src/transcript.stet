@@ -14,14 +14,20 @@ pub table Mistake | message: Str {
   bad_number      | "a sighting's number is from 0 to 4294967295"
   bad_height      | "a height or reading is from -21474.83648 to 21474.83647 m, with at most 5 decimals"
   bad_distance    | "a distance is from 0 to 655.35 m, with at most 2 decimals"
+  damaged         | "this text is from a damaged book, so check for lost cancellations, then delete this line"
 }
 
 pub data BadLine { line_number: Int, mistake: Mistake }
 
 // Blank lines are skipped, and # begins a comment.
 pub fn parse(text: Str) -> List<Record> {
+  lines = text.trim_prefix("\u{feff}").lines()
+  if lines.find_where(marks_damage) is some(index) {
+    fail BadLine { line_number: index + 1, mistake: :damaged }
+  }
+
   var parsed = List<Record>()
-  for index, line in text.trim_prefix("\u{feff}").lines() {
+  for index, line in lines {
     // An editor may show two lines here, and a comment in the first would hide the second.
     if line.trim().chars.any(is_line_break) {
       fail BadLine { line_number: index + 1, mistake: :bad_ending }
@@ -37,6 +43,11 @@ pub fn parse(text: Str) -> List<Record> {
   }
 
   parsed
+}
+
+fn marks_damage(line: Str) -> Bool {
+  word = line.words().first() else return false
+  word.cut('#').0 == "damaged"
 }
 
 fn is_line_break(c: Char) -> Bool {
@@ -84,6 +95,11 @@ fn parse_distance(word: Str) -> Centimeters {
 
 // A record's number in the book is its line's number here.
 pub fn format(book: [Record]) -> Text { book.map(record => "{format_record(record)}\n").join("") }
+
+// What was lost may have canceled one of these records, so the last line keeps them from packing.
+pub fn format_damaged(intact: [Record]) -> Text {
+  format(intact) + "damaged here: check for lost cancellations, then delete this line\n"
+}
 
 fn format_record(record: Record) -> Text {
   match record {

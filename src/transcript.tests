@@ -32,6 +32,28 @@ test "a comment doesn't swallow the records after a lone carriage return" {
   expect parse("setup\nfore 2 B 1 9 # misread\rcancel 2\n") fails BadLine { line_number: 2, .. }
 }
 
+test "a line that begins with the word damaged is refused, wherever it is" {
+  before = each("", "setup\r\n\n# Namche\n", "day today\n")
+  line = each(
+    "damaged here: check for lost cancellations, then delete this line",
+    "damaged",
+    " \tdamaged\there",
+    "damaged# checked",
+    "damaged 1 A 1 1",
+  )
+  after = each("", "\n", "\r\nsetup\n", "\ndamaged again\n")
+  expect parse(each("", "\u{feff}") + before + line + after) fails BadLine {
+    line_number: before.count("\n") + 1,
+    mistake: :damaged,
+  }
+}
+
+test "that word means nothing anywhere else" {
+  text = "known damaged 1.00000\nback 1 damaged 1.00000 9.00\nfore 2 ~damaged 1.00000 9.00\n"
+  expect format(parse("# damaged\n#damaged\n{text}setup # damaged")) == "{text}setup\n"
+  expect parse("damaged-staff") fails BadLine { mistake: :bad_record, .. }
+}
+
 // Whatever Unicode counts as the end of a line.
 table Ending   | text: Str {
   lf           | "\n"
