@@ -206,3 +206,40 @@ test "a sound book's dump always packs to the same book" (written: List<Record>)
     expect read_file_bytes("book") == read_file_bytes("sound")
   })
 }
+
+const there_and_back = """
+  setup
+  back 1 LUKLA 1.50000 20.00
+  fore 2 CHORTEN 0.50000 20.00
+  setup
+  back 3 CHORTEN 0.60000 20.00
+  fore 4 LUKLA 1.60020 20.00
+  """
+
+test "a survey whose known height is misspelled doesn't pass" with scenarios {
+  with_tool(() => {
+    pack_book("day 2026-10-12\nknown LUKAL 2860.00000\n{there_and_back}")
+    stdout = """
+      Heights
+        marker     height m  status   source
+        LUKLA             -  unknown  no route to a known height
+        CHORTEN           -  unknown  no route to a known height
+        LUKAL    2860.00000  given    known height
+
+      Stretches
+        stretch  day         from     to       setups  length m    rise m
+        1        2026-10-12  LUKLA    CHORTEN  1          40.00  +1.00000
+        2        2026-10-12  CHORTEN  LUKLA    2          40.00  -1.00020
+
+      Loops
+        loop  length m  miss mm  allowed mm  result  route [stretch]
+        1        80.00    -0.20        1.13  closes  LUKLA [1] CHORTEN [2] LUKLA
+
+      Remeasure
+        stretch 1 and those joined to it
+          no route to a known height
+
+      """
+    expect run_command("report book") == CommandResult { exit_code: 1, stdout }
+  })
+}
