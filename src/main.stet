@@ -72,6 +72,11 @@ fn print_report(file: cli.File, options: ReportOptions) -> Exit {
   // Nothing is printed unless the C module accepted the whole book.
   claim before print(_) { Packed.decode returned _ }
 
+  // If the book has a known height, success means that every marker has a height.
+  claim if succeeds and result is :success {
+    any Survey.of(read, _) returned found { read.known.is_empty() or found.has_every_height() }
+  }
+
   records = Packed.decode(read_input(file)) catch Damage(damage) { fail damaged(file, damage) }
   book = Book.of(records) catch e {
     fail bad_input(file, "record {e.record_number}: {e.contradiction.message}")

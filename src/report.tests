@@ -304,6 +304,54 @@ test "Remeasure lists just what isn't trusted, however much that is" (
   expect found.needs_remeasuring() == not report.ends_with("Remeasure\n  none\n")
 }
 
+// The lowest number in each group of stretches that leads to no known height.
+fn unanchored_numbers(ends: [(Place, Place)], known: Known) -> List<Int> {
+  if known.all(height => height is none) { return [] }
+  List.filled_by(ends.size, i => i + 1).filter(number => {
+    var joined = Set.of([ends[number - 1].0])
+    for _ in Place.all {
+      for (from, to) in ends {
+        if joined.has(from) or joined.has(to) { joined.extend([from, to]) }
+      }
+    }
+
+    joined.all(place => known[Int(place)] is none)
+      and not ends[..number - 1].any(((from, _)) => joined.has(from))
+  })
+}
+
+fn expect_unanchored_listed(walks: [Walk], known: Known) {
+  report = printed(walks, known)
+  numbers = unanchored_numbers(walks.map(walk => (walk.from, walk.to)), known)
+  entries = numbers.map(number => {
+    "  stretch {number} and those joined to it\n    no route to a known height\n"
+  })
+
+  expect report.ends_with(entries.join(""))
+  expect report.count("joined to it") == entries.size
+  if known.any(height => height is not none) and report.ends_with("Remeasure\n  none\n") {
+    expect rows_of(report, "Heights").all(row => row[1] != "-")
+  }
+}
+
+test "Remeasure ends with each group of stretches that leads to no known height" (
+  walks: List<Walk>,
+  known: Known,
+) {
+  expect_unanchored_listed(walks, known)
+}
+
+test "so it does when every loop closes, and at most one height is known" (
+  ends: List<(Place, Place)>,
+  benchmark: Place?,
+) {
+  var known: Known = [none; 5]
+  if benchmark is some(place) { known[Int(place)] = 0 }
+  stations: List<Station> = [Station { back: [0], fore: [0], distance: 2000 }]
+  out = ends.map(((from, to)) => Walk { from, to, stations })
+  expect_unanchored_listed(out + out.map(walk => walk.reversed()), known)
+}
+
 test "a short line that misses is found, in whatever order the heights are given" {
   // A to B is 40 m long and 2 mm wrong. A to C is over 1 km, which allows that much.
   known = each("known A 0; known B 0; known C 0", "known A 0; known C 0; known B 0")

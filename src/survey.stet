@@ -74,6 +74,11 @@ pub fn Survey.of(book: Book, tolerances: Tolerances) -> Survey {
     }
   }
 
+  // Given a known height, a survey that passes leaves no marker without one.
+  claim if not book.known.is_empty() and not result.needs_remeasuring() {
+    result.has_every_height()
+  }
+
   stretches.Linked { stretches: measured, loose, flawed } = stretches.link(book.setups)
   network = Network.of(measured, book.known)
   circuits = loops.find(network, tolerances.loop_miss)
@@ -90,6 +95,10 @@ pub fn Survey.needs_remeasuring(self) -> Bool {
   @findings.any(finding => finding.trust() is not :checked)
     or not @loose.is_empty()
     or not @flawed.is_empty()
+}
+
+pub spec fn Survey.has_every_height(self) -> Bool {
+  every node in @network.markers() { @heights.has(node) }
 }
 
 fn examine(link: Link, verdict: Verdict, allowed_spread: Tolerance) -> Finding {
