@@ -8,7 +8,6 @@
 - **Should a loop's miss be spread over its heights?** We don't adjust, since SPEC.md asks for exact sums.
 - **Should a height be `checked` when all of its loops miss?** It is, if one error elsewhere explains them. But two like errors, such as 1 m in each of two neighboring loops, put the blame on the stretch between the loops, and the wrong heights read `checked` until that's remeasured. Calling them doubtful would also cast doubt on good heights whenever there's just one error.
 - **Should small errors be tested on every possible loop?** Only the listed ones are. Of three runs of one stretch that read 0, +3.9 and -3.9 mm, where 4 mm is allowed, each of the last two is compared with the first, and all pass.
-- **Should a marker with no height make the exit code 1?** It doesn't, so that a book with no known height can still pass. But a misspelled name in a `known` record then leaves every leveled marker `unknown`, with nothing under Remeasure.
 
 ## Rules that must always hold
 1. A height difference is the exact sum of its setups, in whole instrument units.
@@ -19,6 +18,7 @@
 6. A book that's damaged or cut short never gives heights.
 7. A book is never overwritten.
 8. What `dump` prints from a damaged book never packs as it stands, and what it prints from a sound book always packs to the same records.
+9. If my book has a known height and the exit code is 0, every marker under Heights has a height.
 
 ## Other rules
 - Setups are numbered from 1 through the book, including canceled ones. A record's number in a message is its line in `dump`.
@@ -31,7 +31,7 @@
 - A length is the sum of the sight distances. A miss or a spread that equals its allowance passes.
 - A height's route has the fewest doubtful stretches or known heights, and then the fewest setups. So a known height that the loops single out as wrong gives way to a leveled one.
 - Of routes that are equally good, for a loop or a height, the choice never depends on which way a stretch was walked.
-- A marker with no route to a known height has no height, which alone doesn't make the exit code 1.
+- Stretches with no route to a known height keep their own entries under Remeasure, beside their group's. Groups come lowest number first, and a known height that no stretch reaches gets no entry.
 - `report` refuses a book that has a setup before any day, a sighting with no setup since the last day record, a reused sighting number, a cancellation of no earlier sighting, or two different known heights for a marker. `pack` and `dump` don't, so that such a book can be mended.
 - Canceling twice and repeating a day record between setups are harmless, and days needn't be in order.
 - `pack` refuses a text whose lines are parted by anything but LF or CR LF, such as a lone CR.

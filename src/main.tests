@@ -243,3 +243,12 @@ test "a survey whose known height is misspelled doesn't pass" with scenarios {
     expect run_command("report book") == CommandResult { exit_code: 1, stdout }
   })
 }
+
+test "a crew with no known height may just check its loops" with scenarios {
+  with_tool(() => {
+    pack_book("day 2026-10-12\n{there_and_back}")
+    result = run_command("report book")
+    expect result.exit_code == 0 and result.stdout.ends_with("Remeasure\n  none\n")
+    expect result.stdout.count("unknown  no route to a known height\n") == 2
+  })
+}

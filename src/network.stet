@@ -119,6 +119,10 @@ fn node_named(edit nodes: Map<Text, Node>, name: Str) -> Node {
 
 // Every node but the datum, in the order that the links first name them.
 pub fn Network.markers(self) -> List<Node> {
+  claim every node in result {
+    node != datum and any link in @links { link.from == node or link.to == node }
+  }
+
   var nodes = Set<Node>()
   for link in @links { nodes.extend([link.from, link.to]) }
   nodes.keys().filter(node => node != datum)

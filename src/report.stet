@@ -116,6 +116,7 @@ fn remeasure_list(survey: Survey) -> Text {
 
   for run in survey.loose { text += loose_entry(run) }
   for setup in survey.flawed { text += flawed_entry(setup) }
+  for link in survey.unanchored { text += unanchored_entry(link) }
   text
 }
 
@@ -212,6 +213,10 @@ fn flawed_entry(setup: FlawedSetup) -> Text {
   }
 
   entry("setup {setup.number} on {setup.day} (not used)", [reason])
+}
+
+fn unanchored_entry(link: Size) -> Text {
+  entry("stretch {link + 1} and those joined to it", ["no route to a known height"])
 }
 
 fn run_text(run: Run) -> Text { "{run.start()} to {run.end()} on {run.day()}" }

@@ -304,6 +304,52 @@ test "Remeasure lists just what isn't trusted, however much that is" (
   expect found.needs_remeasuring() == not report.ends_with("Remeasure\n  none\n")
 }
 
+test "groups with no known height come after the other entries, which they keep" {
+  setups = [
+    "back 1 C 1.5 20; fore 2 D 0.5 20",
+    "back 3 A 2.25 30; fore 4 B 0.25 30",
+    "back 5 F 1 25; fore 6 E 1.75 25",
+    "back 7 D 0.5 20; fore 8 C 1.5 20",
+    "back 9 B 0.3 30; fore 10 A 2.3 30",
+    "back 11 B 1 10",
+  ]
+  expect report_of("known A 100; known FAR 250; setup; {setups.join("; setup; ")}") == """
+    Heights
+      marker   height m  status   source
+      C               -  unknown  no route to a known height
+      D               -  unknown  no route to a known height
+      A       100.00000  given    known height
+      B       102.00000  checked  stretch 2 from A
+      F               -  unknown  no route to a known height
+      E               -  unknown  no route to a known height
+      FAR     250.00000  given    known height
+
+    Stretches
+      stretch  day         from  to  setups  length m    rise m
+      1        2026-10-12  C     D   1          40.00  +1.00000
+      2        2026-10-12  A     B   2          60.00  +2.00000
+      3        2026-10-12  F     E   3          50.00  -0.75000
+      4        2026-10-12  D     C   4          40.00  -1.00000
+      5        2026-10-12  B     A   5          60.00  -2.00000
+
+    Loops
+      loop  length m  miss mm  allowed mm  result  route [stretch]
+      1        80.00     0.00        1.13  closes  C [1] D [4] C
+      2       120.00     0.00        1.38  closes  A [2] B [5] A
+
+    Remeasure
+      stretch 3, F to E on 2026-10-12
+        no loop checks it
+      setup 6 on 2026-10-12 (not used)
+        it has no foresight
+      stretch 1 and those joined to it
+        no route to a known height
+      stretch 3 and those joined to it
+        no route to a known height
+
+    """
+}
+
 // The lowest number in each group of stretches that leads to no known height.
 fn unanchored_numbers(ends: [(Place, Place)], known: Known) -> List<Int> {
   if known.all(height => height is none) { return [] }

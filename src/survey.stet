@@ -1,4 +1,5 @@
 // Works out all that a book shows: its stretches, loops and heights, and what to remeasure.
+import graph
 import ./book { Book }
 import ./heights { Height, Trust, are_heights_of }
 import ./loops { Loop, Tolerance }
@@ -32,6 +33,7 @@ pub data Survey {
   heights: Map<Node, Height>,
   loose: List<Run>,
   flawed: List<FlawedSetup>,
+  unanchored: List<Size>,  // The first link of each group that has no route to a known height.
 }
 
 pub fn Survey.of(book: Book, tolerances: Tolerances) -> Survey {
@@ -88,13 +90,38 @@ pub fn Survey.of(book: Book, tolerances: Tolerances) -> Survey {
     i => examine(network.links[i], verdicts[i], tolerances.repeat_spread),
   )
   carried = heights.carry(network, findings.map(finding => finding.trust()))
-  Survey { network, findings, loops: circuits, heights: carried, loose, flawed }
+
+  // A crew that gives no known height may only be checking its loops.
+  unanchored = if book.known.is_empty() {
+    List<Size>()
+  } else {
+    unanchored_groups(network, carried)
+  }
+
+  Survey { network, findings, loops: circuits, heights: carried, loose, flawed, unanchored }
 }
 
 pub fn Survey.needs_remeasuring(self) -> Bool {
   @findings.any(finding => finding.trust() is not :checked)
     or not @loose.is_empty()
     or not @flawed.is_empty()
+    or not @unanchored.is_empty()
+}
+
+// Groups the links that have no heights by the markers that they share, and returns each group's
+// first link, in order.
+fn unanchored_groups(network: Network, carried: Map<Node, Height>) -> List<Size> {
+  claim result.is_empty() == every link in network.links { carried.has(link.from) }
+
+  var joined = graph.UnionFind.new()
+  for link in network.links { _ = joined.union(link.from, link.to) }
+
+  var first_links = Map<Node, Size>()
+  for index, link in network.links {
+    if not carried.has(link.from) { _ = first_links.get_or_insert(joined.find(link.from), index) }
+  }
+
+  first_links.values()
 }
 
 pub spec fn Survey.has_every_height(self) -> Bool {

@@ -13,7 +13,7 @@ SECONDS_ALLOWED = 20
 rng = random.Random(8848)
 
 
-def check(shape, stretches, known=(0,)):
+def check(shape, stretches, known=(0,), unanchored=0):
     """Surveys level ground. Each stretch is two markers' numbers, and takes one setup."""
     lines = ["day 2026-10-12"] + [f"known M{marker} 2860" for marker in known]
     for i, (start, end) in enumerate(stretches):
@@ -23,7 +23,8 @@ def check(shape, stretches, known=(0,)):
     program = os.environ["PROGRAM"]
     subprocess.run([program, "pack", "text", "--out", shape], check=True)
     report = subprocess.run([program, "report", shape], stdout=subprocess.PIPE, timeout=SECONDS_ALLOWED)
-    assert report.returncode == 0, shape
+    assert report.returncode == (1 if unanchored else 0), shape
+    assert report.stdout.count(b"and those joined to it") == unanchored, shape
 
 
 def shuffled(items):
@@ -51,3 +52,8 @@ for shape, stretches in shapes.items():
 
 # Every known marker is a neighbor of the datum.
 check("benchmarks", line, known=shuffled(range(0, SIZE + 1, 2)))
+
+# The known marker is one that no stretch reaches.
+check("unanchored-ring", shuffled(ring), known=[-1], unanchored=1)
+check("unanchored-ring-from-its-end", ring[::-1], known=[-1], unanchored=1)
+check("unanchored-pairs", line[::2] * 2, known=[-1], unanchored=SIZE // 2)
