@@ -1,13 +1,7 @@
 # Notes
 
 ## Open questions
-- **What is the real instrument's format?** SPEC.md gives none, and no old reader or book came with it. c/level_records.h defines one, with heights in units of 0.01 mm.
-- **When are two temporary markers of one day the same point?** SPEC.md says that names are reused, but only rules out joining across days. We join them only from one setup's foresight to the next setup's backsight, since a missed join is reported and a false one gives a wrong height. So a junction or an overnight stop needs a permanent marker.
-- **Was a setup that's canceled whole done again?** We assume so for one such setup, and join its neighbors if their names match. Two in a row end the run, even if both were done again, so its far marker loses that height. The guess is wrong if a crew gives consecutive points one name and cancels a setup without redoing it. Then the height is wrong, and only a loop shows it. Ending the run at every canceled setup would rule that out, but any false start would cost a stretch.
-- **How much error is allowed?** We allow a loop 4 mm times the square root of its length in km, and repeated sightings a spread of 0.5 mm. Options change both.
-- **Should a loop's miss be spread over its heights?** We don't adjust, since SPEC.md asks for exact sums.
-- **Should a height be `checked` when all of its loops miss?** It is, if one error elsewhere explains them. But two like errors, such as 1 m in each of two neighboring loops, put the blame on the stretch between the loops, and the wrong heights read `checked` until that's remeasured. Calling them doubtful would also cast doubt on good heights whenever there's just one error.
-- **Should small errors be tested on every possible loop?** Only the listed ones are. Of three runs of one stretch that read 0, +3.9 and -3.9 mm, where 4 mm is allowed, each of the last two is compared with the first, and all pass.
+None.
 
 ## Rules that must always hold
 1. A height difference is the exact sum of its setups, in whole instrument units.
@@ -21,6 +15,12 @@
 9. If my book has a known height and the exit code is 0, every marker under Heights has a height.
 
 ## Other rules
+- The packed format is the one that c/level_records.h defines, with heights in units of 0.01 mm. It and the default tolerances in README.md are settled.
+- Temporary markers are joined only from one setup's foresight to the next setup's backsight, since a missed join is reported and a false one gives a wrong height. So a junction or an overnight stop needs a permanent marker.
+- One setup that's canceled whole is taken as done again, and two in a row end the run, even if both were done again.
+- A height is the exact sum along one route. No loop's miss is spread over it.
+- A height stays `checked` when one error elsewhere explains its missed loops. So two like errors in neighboring loops can put the blame on the stretch between them, and the wrong heights read `checked` until that's remeasured.
+- Only the listed loops are tested. Of three runs of one stretch that read 0, +3.9 and -3.9 mm, where 4 mm is allowed, each of the last two is compared with the first, and all pass.
 - Setups are numbered from 1 through the book, including canceled ones. A record's number in a message is its line in `dump`.
 - The median of an even number of repeats is midway between the middle two, rounded toward zero to a whole unit. Nothing else in a height is rounded.
 - A stretch is listed when its repeats disagree, even if the median outvotes the bad one. Canceling that sighting settles it.
