@@ -1,7 +1,7 @@
 # Notes
 
 ## Open questions
-- **Does rule 8 cover a dump that prints nothing, or only part of its text?** We take it not to. A file without the whole four-byte header isn't a level book, even if it once was, so `dump` prints nothing. That empty text packs as an empty book, which gives no heights. And if `dump` can't write all of its text, as on a full disk, it says so and exits with 3, but the part that was written lacks the `damaged` line and may pack. Only a mark at the top of the text would stop that.
+- **Does rule 8 cover a dump that prints nothing, or only part of its text?** We take it not to. A file without the whole four-byte header isn't a level book, even if it once was, so `dump` prints nothing. That empty text packs as an empty book, which gives no heights. And if `dump` can't write all of its text, as on a full disk, it says so and fails, but the part that was written lacks the `damaged` line and may pack. Only a mark at the top of the text would stop that.
 
 ## Rules that must always hold
 1. A height difference is the exact sum of its setups, in whole instrument units.
