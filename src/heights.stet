@@ -79,7 +79,7 @@ fn best_routes(network: Network, trusts: [Trust]) -> graph.ShortestPaths {
 }
 
 // The markers that have a route, each after those on the way to it.
-fn nearest_first(routes: graph.ShortestPaths) -> List<Node> {
+pub fn nearest_first(routes: graph.ShortestPaths) -> List<Node> {
   claim every node in result {
     datum < node < routes.node_count and routes.cost(node) is not none
   }
