@@ -1,0 +1,120 @@
+// Adjusts the heights by least squares, using every stretch that isn't in doubt.
+import graph
+import ./heights { Trust }
+import ./least_squares { Observation, Variance }
+import ./network { Link, Network, Node, datum }
+
+// What a stretch's error is taken to grow with.
+pub type Weighting = by_length | by_setups
+
+const centimeters_per_meter = 100
+
+fn Weighting.variance(self, link: Link) -> Variance {
+  match self {
+    :by_length => max(link.length, centimeters_per_meter)
+    :by_setups => link.setup_count()
+  }
+}
+
+// A marker is unchecked if leaving out one more stretch could leave it without a height.
+pub type Status = held | adjusted | unchecked
+pub data AdjustedHeight { units: Int, status: Status }
+
+pub data Adjustment {
+  heights: List<AdjustedHeight?>,  // One for each node. The datum has none.
+}
+
+// Takes each link's trust. The doubtful ones are those that Remeasure lists for a missed loop, or
+// for repeats that differ.
+pub fn Adjustment.of(network: Network, trusts: [Trust], weighting: Weighting) -> Adjustment {
+  require trusts.size == network.links.size
+
+  Adjustment { heights: adjusted_heights(evidence_in(network, trusts, weighting)) }
+}
+
+// All that the heights are worked out from. It has nothing of a doubtful link, and doesn't show
+// which way a stretch was walked.
+data Evidence {
+  held: List<Int?>,  // Each node's height, if it's held.
+  observations: List<Observation>,
+}
+
+fn evidence_in(network: Network, trusts: [Trust], weighting: Weighting) -> Evidence {
+  held = held_heights(network, trusts)
+  var observations = List<Observation>()
+  for index, link in network.links {
+    if link.source is :stretch(_) and trusts[index] is not :doubtful {
+      if observe(link, weighting.variance(link), held) is some(each) { observations.push(each) }
+    }
+  }
+
+  Evidence { held, observations }
+}
+
+fn held_heights(network: Network, trusts: [Trust]) -> List<Int?> {
+  var held = List<Int?>.filled(network.names.size, none)
+  for index, link in network.links {
+    if link.source is :known(known) and trusts[index] is not :doubtful {
+      held[link.from] = Int(known.height)
+    }
+  }
+
+  held
+}
+
+// A held marker can't move, so the datum stands in for it. Returns none for a stretch between two
+// of those, or back to its own start, since it says nothing about any height.
+fn observe(link: Link, variance: Variance, held: [Int?]) -> Observation? {
+  (from, start) = if held[link.from] is some(height) { (datum, height) } else { (link.from, 0) }
+  (to, end) = if held[link.to] is some(height) { (datum, height) } else { (link.to, 0) }
+  rise = link.rise + start - end
+
+  // The lower node comes first, so that the stretch's direction can't affect any rounding.
+  if from < to {
+    Observation { from, to, rise, variance }
+  } else if to < from {
+    Observation { from: to, to: from, rise: -rise, variance }
+  } else {
+    none
+  }
+}
+
+fn adjusted_heights(evidence: Evidence) -> List<AdjustedHeight?> {
+  Evidence { held, observations } = evidence
+  solved = least_squares.solve(held.size, observations)
+  is_unchecked = hang_on_one(held.size, observations)
+  List.filled_by(held.size, node => {
+    if held[node] is some(units) {
+      AdjustedHeight { units, status: :held }
+    } else if node != datum and solved[node] is some(units) {
+      AdjustedHeight { units, status: if is_unchecked[node] { :unchecked } else { :adjusted } }
+    } else {
+      none
+    }
+  })
+}
+
+// For each node, whether there's one observation that all of its routes to the datum go through.
+fn hang_on_one(node_count: Size, observations: [Observation]) -> List<Bool> {
+  // Each observation gets a node in its middle, which then dominates the nodes that hang on it.
+  var halves = List<(Int, Int)>()
+  for index, each in observations {
+    halves.extend([(Int(each.from), node_count + index), (Int(each.to), node_count + index)])
+  }
+
+  map = graph.Network.undirected(node_count + observations.size, halves)
+    else panic("observations join the nodes")
+  dominators = map.graph.dominators(datum)
+
+  // In this order, a node comes after those that dominate it.
+  var hangs = List.filled(map.graph.node_count, false)
+
+  // allow(slow-guard): the list that it checks has one item.
+  for node in reverse map.graph.postorder([datum]) {
+    above = dominators.immediate_dominator(node) else continue
+    hangs[node] = above >= node_count or hangs[above]
+  }
+
+  hangs.truncate(node_count)
+  hangs
+}
