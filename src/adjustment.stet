@@ -4,8 +4,11 @@ import ./heights { Trust }
 import ./least_squares { Observation, Variance }
 import ./network { Link, Network, Node, datum }
 
-// What a stretch's error is taken to grow with.
-pub type Weighting = by_length | by_setups
+// What a stretch's error is taken to grow with. The fit is given for one `unit` of that.
+pub table Weighting | unit: Str | variance_per_unit: Int {
+  by_length         | "km"      | 100_000
+  by_setups         | "setup"   | 1
+}
 
 const centimeters_per_meter = 100
 
@@ -20,8 +23,16 @@ fn Weighting.variance(self, link: Link) -> Variance {
 pub type Status = held | adjusted | unchecked
 pub data AdjustedHeight { units: Int, status: Status }
 
+// A stretch's end's height, less its start's, less its rise. It's none if an end has no height.
+pub type Correction = used(Int) | left_out(Int?)
+
+// `error` is the typical error in one unit of the weighting, in instrument units.
+pub data Fit { error: Int, weighting: Weighting, spare_count: Int }
+
 pub data Adjustment {
   heights: List<AdjustedHeight?>,  // One for each node. The datum has none.
+  corrections: List<Correction?>,  // One for each link. A known height has none.
+  fit: Fit?,                       // There's none if no stretch is spare.
 }
 
 // Takes each link's trust. The doubtful ones are those that Remeasure lists for a missed loop, or
@@ -29,7 +40,10 @@ pub data Adjustment {
 pub fn Adjustment.of(network: Network, trusts: [Trust], weighting: Weighting) -> Adjustment {
   require trusts.size == network.links.size
 
-  Adjustment { heights: adjusted_heights(evidence_in(network, trusts, weighting)) }
+  heights = adjusted_heights(evidence_in(network, trusts, weighting))
+  corrections = List.filled_by(trusts.size, i => correct(network.links[i], trusts[i], heights))
+  fit = fit_of(network, heights, corrections, weighting)
+  Adjustment { heights, corrections, fit }
 }
 
 // All that the heights are worked out from. It has nothing of a doubtful link, and doesn't show
@@ -117,4 +131,33 @@ fn hang_on_one(node_count: Size, observations: [Observation]) -> List<Bool> {
 
   hangs.truncate(node_count)
   hangs
+}
+
+fn correct(link: Link, trust: Trust, heights: [AdjustedHeight?]) -> Correction? {
+  if link.source is :known(_) { return none }
+  start = heights[link.from] else return :left_out(none)
+  end = heights[link.to] else return :left_out(none)
+  units = end.units - start.units - link.rise
+  if trust is :doubtful { :left_out(units) } else { :used(units) }
+}
+
+fn fit_of(
+  network: Network,
+  heights: [AdjustedHeight?],
+  corrections: [Correction?],
+  weighting: Weighting,
+) -> Fit? {
+  var used_count = 0, squares = 0.0
+  for index, correction in corrections {
+    some(:used(units)) = correction else continue
+    used_count += 1
+    squares += F64(units).powi(2) * F64(weighting.variance_per_unit)
+      / F64(weighting.variance(network.links[index]))
+  }
+
+  spare_count = used_count - heights.count(height => height?.status is some(:adjusted | :unchecked))
+  if spare_count == 0 { return none }
+  error =
+    (squares / F64(spare_count)).sqrt().round().to_int() else panic("it's of the corrections' size")
+  Fit { error, weighting, spare_count }
 }

@@ -16,6 +16,15 @@ fn Trip.walk(self) -> Walk {
   Walk { from: @from, to: @to, stations }
 }
 
+// In setups or centimeters.
+fn Trip.divisor(self, weighting: Weighting) -> Int {
+  if weighting is :by_setups { @setups } else { max(2 * @setups * @distance, 100) }
+}
+
+fn Trip.correction(self, heights: [AdjustedHeight?]) -> Int? {
+  (try heights[Int(@to)]).units - (try heights[Int(@from)]).units - @rise
+}
+
 fn network_for(walks: [Walk], benchmarks: Benchmarks) -> Network {
   var known: Known = [none; 5]
   for i, benchmark in benchmarks { known[i] = benchmark.map(((height, _)) => height) }
@@ -23,17 +32,23 @@ fn network_for(walks: [Walk], benchmarks: Benchmarks) -> Network {
   Network.of(stretches.link(book.setups).stretches, book.known)
 }
 
-// Each place's height, in the order of the places.
+// Its heights are in the order of the places.
+fn adjust(walks: [(Walk, Trust)], benchmarks: Benchmarks, weighting: Weighting) -> Adjustment {
+  network = network_for(walks.map(walk => walk.0), benchmarks)
+  trusts =
+    walks.map(walk => walk.1) + benchmarks.filter_map(each => each.map(((_, trust)) => trust))
+  found = Adjustment.of(network, trusts, weighting)
+  heights =
+    Place.all.map(place => found.heights[try network.names.find_where(name => name == place.name)])
+  Adjustment { ..found, heights }
+}
+
 fn heights_from(
   walks: [(Walk, Trust)],
   benchmarks: Benchmarks,
   weighting: Weighting,
 ) -> List<AdjustedHeight?> {
-  network = network_for(walks.map(walk => walk.0), benchmarks)
-  trusts =
-    walks.map(walk => walk.1) + benchmarks.filter_map(each => each.map(((_, trust)) => trust))
-  heights = Adjustment.of(network, trusts, weighting).heights
-  Place.all.map(place => heights[try network.names.find_where(name => name == place.name)])
+  adjust(walks, benchmarks, weighting).heights
 }
 
 fn walks_of(trips: [Trip]) -> List<(Walk, Trust)> { trips.map(trip => (trip.walk(), trip.trust)) }
@@ -65,14 +80,10 @@ fn expect_as_specified(trips: [Trip], benchmarks: Benchmarks, weighting: Weighti
     from: free.find(trip.from),
     to: free.find(trip.to),
     rise: Int(trip.rise) + (held.get(trip.from) else 0) - (held.get(trip.to) else 0),
-    variance: if weighting is :by_setups {
-      trip.setups
-    } else {
-      max(2 * trip.setups * trip.distance, 100)
-    },
+    variance: trip.divisor(weighting),
   }))
 
-  heights = heights_from(walks_of(trips), benchmarks, weighting)
+  Adjustment { heights, corrections, fit } = adjust(walks_of(trips), benchmarks, weighting)
   for place in Place.all {
     found = heights[Int(place)]
     if free.find(place) is some(i) {
@@ -85,9 +96,28 @@ fn expect_as_specified(trips: [Trip], benchmarks: Benchmarks, weighting: Weighti
       expect found == held.get(place).map(units => AdjustedHeight { units, status: :held })
     }
   }
+
+  for i, trip in trips {
+    if used.has(trip) {
+      expect corrections[i] is some(:used(units)) and trip.correction(heights) == units
+    } else {
+      expect corrections[i] == Correction.left_out(trip.correction(heights))
+    }
+  }
+
+  expect fit?.spare_count == if used.size == free.size { none } else { used.size - free.size }
+  if fit is some(Fit { error, spare_count, .. }) {
+    total = used.sum(trip => {
+      millimeters = F64(trip.correction(heights) else panic("it's used")) / 100.0
+      divisor = F64(trip.divisor(weighting)) / if weighting is :by_setups { 1.0 } else { 1e5 }
+      millimeters * millimeters / divisor
+    })
+
+    expect (F64(error) / 100.0 - (total / F64(spare_count)).sqrt()).abs() <= 0.00501
+  }
 }
 
-test "heights and statuses are those of a plain version" (
+test "heights, statuses, corrections and the fit are those of a plain version" (
   trips: List<Trip>,
   benchmarks: Benchmarks,
   weighting: Weighting,
@@ -120,6 +150,13 @@ test "a loop that hangs on one stretch is unchecked, but not one that hangs on a
 test "a length under 1 m counts as 1 m" {
   trips = [trip(:a, :b, 0, each(0, 1, 49, 50)), trip(:a, :b, 10_100, 51)]
   expect heights_from(walks_of(trips), only_a, :by_length)[1]?.units == 105_000
+}
+
+test "a stretch between held markers, or back to its start, counts toward the fit" {
+  both: Benchmarks = [(0, :checked), (100, :checked), none, none, none]
+  found = adjust(walks_of([trip(:a, :b, 130), trip(:b, :b, -40)]), both, :by_setups)
+  expect found.corrections == [:used(-30), :used(40), none, none]
+  expect found.fit == Fit { error: 35, weighting: :by_setups, spare_count: 2 }
 }
 
 test "whatever a doubtful stretch or known height says, the heights are the same" (
