@@ -26,6 +26,13 @@ pub data AdjustedHeight { units: Int, status: Status }
 // A stretch's end's height, less its start's, less its rise. It's none if an end has no height.
 pub type Correction = used(Int) | left_out(Int?)
 
+pub fn Correction.units(self) -> Int? {
+  match self {
+    :used(units) => units
+    :left_out(units) => units
+  }
+}
+
 // `error` is the typical error in one unit of the weighting, in instrument units.
 pub data Fit { error: Int, weighting: Weighting, spare_count: Int }
 

@@ -7,7 +7,8 @@ pub data Equation { from: Size?, to: Size?, rise: Int, variance: Int }
 // The denominator is positive.
 pub data Fraction { numerator: Integer, denominator: Integer }
 
-// Whether it's the nearest whole number, where a half goes up, as may one less than 0.1 short of it.
+// Whether it's the nearest whole number, where a half goes up, as may one less than 0.1 short of
+// it.
 pub fn Fraction.rounds_to(self, whole: Int) -> Bool {
   tenths = @numerator.sub(@denominator.mul_int(whole)).mul_int(10)
   tenths.compare(@denominator.mul_int(-6)) > 0 and tenths.compare(@denominator.mul_int(5)) < 0

@@ -1,9 +1,11 @@
 // levelbook report BOOK [--loop-tolerance MM] [--repeat-tolerance MM]
+// levelbook adjust BOOK [--loop-tolerance MM] [--repeat-tolerance MM] [--by-setups]
 // levelbook dump BOOK
 // levelbook pack TEXT --out BOOK
 import cli
 import io
 import system
+import ./adjustment { Adjustment, Weighting }
 import ./book { Book }
 import ./packed { Damage, Packed }
 import ./report { Millimeters }
@@ -15,8 +17,9 @@ data Options { command: Command }
 
 type Command =
   | report(book: cli.File, ReportOptions)  // print heights, loops and what to remeasure
-  | dump(book: cli.File)                   // print a book's records as text
-  | pack(text: cli.File, PackOptions)      // make a book from such text
+  | adjust(book: cli.File, ReportOptions, AdjustOptions)  // print heights from every good stretch
+  | dump(book: cli.File)  // print a book's records as text
+  | pack(text: cli.File, PackOptions)  // make a book from such text
 
 data ReportOptions {
   loop_tolerance: Allowance = 4,      // the miss allowed in a loop of 1 km
@@ -24,6 +27,14 @@ data ReportOptions {
 }
 
 type Allowance = Millimeters where 0 <= it <= 1000
+
+fn ReportOptions.tolerances(self) -> Tolerances {
+  Tolerances { loop_miss: @loop_tolerance.units, repeat_spread: @repeat_tolerance.units }
+}
+
+data AdjustOptions {
+  by_setups: Bool,  // weigh a stretch by its setups and not its length, for steep ground
+}
 
 data PackOptions {
   out: cli.File,  // the new book, which mustn't exist yet
@@ -35,6 +46,7 @@ ReportOptions is cli.Cli {
   loop_tolerance as "--loop-tolerance MM", repeat_tolerance as "--repeat-tolerance MM"
 }
 
+AdjustOptions is cli.Cli
 PackOptions is cli.Cli { out as "-o --out BOOK" }
 
 table Exit     | code: u8 {
@@ -62,6 +74,13 @@ fn read_input(file: cli.File) -> List<u8> {
   io.read(file.path()) catch e { fail Failure { exit: :bad_input, message: "{e.unquoted()}" } }
 }
 
+fn read_book(file: cli.File) -> Book {
+  records = Packed.decode(read_input(file)) catch Damage(damage) { fail damaged(file, damage) }
+  Book.of(records) catch e {
+    fail bad_input(file, "record {e.record_number}: {e.contradiction.message}")
+  }
+}
+
 fn print(text: Str) {
   io.with_stdout(add => add(text)) catch e {
     fail Failure { exit: :write_failed, message: "the output is incomplete: {e}" }
@@ -77,18 +96,21 @@ fn print_report(file: cli.File, options: ReportOptions) -> Exit {
     any Survey.of(read, _) returned found { read.known.is_empty() or found.has_every_height() }
   }
 
-  records = Packed.decode(read_input(file)) catch Damage(damage) { fail damaged(file, damage) }
-  book = Book.of(records) catch e {
-    fail bad_input(file, "record {e.record_number}: {e.contradiction.message}")
-  }
-
-  tolerances = Tolerances {
-    loop_miss: options.loop_tolerance.units,
-    repeat_spread: options.repeat_tolerance.units,
-  }
-
-  survey = Survey.of(book, tolerances)
+  survey = Survey.of(read_book(file), options.tolerances())
   print(report.render(survey))
+  exit_for(survey)
+}
+
+fn adjust(file: cli.File, options: ReportOptions, weighting: Weighting) -> Exit {
+  book = read_book(file)
+  if book.known.is_empty() { fail bad_input(file, "there's no known height to adjust to") }
+
+  survey = Survey.of(book, options.tolerances())
+  print(report.render_adjusted(survey, Adjustment.of(survey.network, survey.trusts(), weighting)))
+  exit_for(survey)
+}
+
+fn exit_for(survey: Survey) -> Exit {
   if survey.needs_remeasuring() { :remeasure } else { :success }
 }
 
@@ -122,6 +144,8 @@ fn run(command: Command) -> Exit {
 
   match command {
     :report(file, options) => print_report(file, options)
+    :adjust(file, options, AdjustOptions { by_setups }) =>
+      adjust(file, options, if by_setups { :by_setups } else { :by_length })
     :dump(file) => dump(file)
     :pack(file, options) => pack(file, options)
   }

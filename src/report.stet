@@ -1,5 +1,6 @@
 // Lays out a survey for people to read.
 import unicode
+import ./adjustment { Adjustment, Fit }
 import ./loops { Loop }
 import ./network { Network, Source, datum }
 import ./stretches { FlawedSetup, Run }
@@ -15,6 +16,17 @@ pub fn render(survey: Survey) -> Text {
     section("Heights", heights_table(survey)),
     section("Stretches", stretches_table(survey.network)),
     section("Loops", loops_table(survey)),
+    section("Remeasure", remeasure_list(survey)),
+  ]
+
+  sections.join("\n")
+}
+
+pub fn render_adjusted(survey: Survey, adjustment: Adjustment) -> Text {
+  sections = [
+    section("Adjusted heights", adjusted_heights_table(survey.network, adjustment)),
+    section("Corrections", corrections_table(survey.network, adjustment)),
+    section("Fit", adjustment.fit.map(fit_text) else ""),
     section("Remeasure", remeasure_list(survey)),
   ]
 
@@ -106,6 +118,41 @@ fn route_text(network: Network, circuit: Loop) -> Text {
   }
 
   text
+}
+
+fn adjusted_heights_table(network: Network, adjustment: Adjustment) -> Text {
+  var rows: List<List<Text>> = [["marker", "height m", "status"]]
+  for node in network.markers() {
+    name = network.names[node]
+    if adjustment.heights[node] is some(height) {
+      rows.push([name, "{HeightMeters.units(height.units)}", height.status.name])
+    } else {
+      rows.push([name, "-", "unknown"])
+    }
+  }
+
+  table_text(rows, [:left, :right])
+}
+
+fn corrections_table(network: Network, adjustment: Adjustment) -> Text {
+  var rows: List<List<Text>> = [["stretch", "from", "to", "rise m", "correction mm", "use"]]
+  for index, link in network.links {
+    correction = adjustment.corrections[index] else continue
+    rows.push([
+      "{index + 1}",
+      network.names[link.from],
+      network.names[link.to],
+      signed(HeightMeters.units(link.rise)),
+      correction.units().map(units => signed(Millimeters.units(units))) else "-",
+      if correction is :used(_) { "used" } else { "left out" },
+    ])
+  }
+
+  table_text(rows, [:left, :left, :left, :right, :right])
+}
+
+fn fit_text(fit: Fit) -> Text {
+  "{Millimeters.units(fit.error)} mm in 1 {fit.weighting.unit}, with {fit.spare_count} spare"
 }
 
 fn remeasure_list(survey: Survey) -> Text {

@@ -101,6 +101,9 @@ pub fn Survey.of(book: Book, tolerances: Tolerances) -> Survey {
   Survey { network, findings, loops: circuits, heights: carried, loose, flawed, unanchored }
 }
 
+// One for each link.
+pub fn Survey.trusts(self) -> List<Trust> { @findings.map(finding => finding.trust()) }
+
 pub fn Survey.needs_remeasuring(self) -> Bool {
   @findings.any(finding => finding.trust() is not :checked)
     or not @loose.is_empty()
