@@ -1,3 +1,4 @@
+import ./adjustment { Weighting }
 import ./fieldwork { CarefulStation, CarefulSurvey, CarefulWalk, Known, Station, Walk, book_of }
 import ./fixtures { Place, read_book }
 import ./records { Side }
@@ -489,4 +490,82 @@ test "the least error that any loop at all could show is printed under Remeasure
     walks[bad].stations[0].back[0] = i32(error)
     expect corrects(reasons_for(printed(walks, known), "stretch {bad + 1},"), error)
   }
+}
+
+fn printed_adjustment(walks: [Walk], known: Known, weighting: Weighting) -> Text {
+  found = Survey.of(book_of(walks, known), survey.Tolerances { loop_miss: 400, repeat_spread: 50 })
+  render_adjusted(found, Adjustment.of(found.network, found.trusts(), weighting))
+}
+
+test "a known height alone is held, and the other sections are empty" {
+  expect printed_adjustment([], [-5, none, none, none, none], :by_length)
+    == "Adjusted heights\n  marker  height m  status\n  a       -0.00005  held\n\n"
+      + "Corrections\n  none\n\nFit\n  none\n\nRemeasure\n  none\n"
+}
+
+// Careful work, with at most one bad backsight.
+fn walks_with(work: CarefulSurvey, blunder: (u8, i16)?) -> List<Walk> {
+  var walks = work.walks()
+  if blunder is some((index, error)) and not walks.is_empty() {
+    walks[index % walks.size].stations[0].back[0] += error
+  }
+
+  walks
+}
+
+test "an adjustment goes by the printed report, and its corrected rises join its printed heights" (
+  work: CarefulSurvey,
+  blunder: (u8, i16)?,
+  weighting: Weighting,
+) {
+  (walks, known) = (walks_with(work, blunder), work.known())
+  report = printed(walks, known)
+  adjusted = printed_adjustment(walks, known, weighting)
+  expect section_of(adjusted, "Remeasure") == section_of(report, "Remeasure")
+
+  markers = rows_of(adjusted, "Adjusted heights")
+  expect markers.map(row => row[0]) == rows_of(report, "Heights").map(row => row[0])
+  var heights = Map<Text, Int>()
+  for row in markers {
+    expect (row[1] == "-") == (row[2] == "unknown")
+    if row[1] != "-" { heights[row[0]] = units_of(row[1]) }
+
+    is_known = Place.all.any(place => place.name == row[0] and known[Int(place)] is not none)
+    is_listed = not reasons_for(report, "the known height of {row[0]}").is_empty()
+    expect (row[2] == "held") == (is_known and not is_listed)
+    if row[2] == "held" { expect units_of(row[1]) == height_given(known, row[0]) }
+  }
+
+  if known.any(height => height is not none) and report.ends_with("Remeasure\n  none\n") {
+    expect heights.size == markers.size
+  }
+
+  corrections = rows_of(adjusted, "Corrections")
+  expect corrections.size == walks.size
+  for i, row in corrections {
+    expect row[..3] == ["{i + 1}", walks[i].from.name, walks[i].to.name]
+    expect units_of(row[3]) == plain_rise(walks[i])
+    if heights.get(row[1]) is some(start) and heights.get(row[2]) is some(end) {
+      expect start + units_of(row[3]) + units_of(row[4]) == end
+      is_good = reasons_for(report, "stretch {i + 1},").all(reason => reason == "no loop checks it")
+      expect row[5..].join(" ") == if is_good { "used" } else { "left out" }
+    } else {
+      expect row[4..] == ["-", "left", "out"]
+    }
+  }
+}
+
+test "walking any of a book's stretches the other way changes no printed height, nor the fit" (
+  work: CarefulSurvey,
+  blunder: (u8, i16)?,
+  is_turned: [Bool; 16],
+  weighting: Weighting,
+) {
+  walks = walks_with(work, blunder)
+  turned =
+    List.filled_by(walks.size, i => if is_turned[i % 16] { walks[i].reversed() } else { walks[i] })
+  before = printed_adjustment(walks, work.known(), weighting)
+  after = printed_adjustment(turned, work.known(), weighting)
+  expect rows_of(after, "Adjusted heights").sorted() == rows_of(before, "Adjusted heights").sorted()
+  expect section_of(after, "Fit") == section_of(before, "Fit")
 }
