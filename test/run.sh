@@ -29,6 +29,8 @@ sample="$(dirname "$0")/../sample"
 expect_exit 0 "$PROGRAM" pack "$sample/khumbu.txt" --out khumbu.lvb
 expect_exit 1 "$PROGRAM" report khumbu.lvb
 diff "$sample/khumbu.report" out
+expect_exit 1 "$PROGRAM" adjust khumbu.lvb
+diff "$sample/khumbu.adjusted" out
 
 expect_exit 2 "$PROGRAM" dump missing
 expect_text err 'no such file or folder'
