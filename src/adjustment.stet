@@ -47,64 +47,58 @@ pub data Adjustment {
 pub fn Adjustment.of(network: Network, trusts: [Trust], weighting: Weighting) -> Adjustment {
   require trusts.size == network.links.size
 
-  heights = adjusted_heights(evidence_in(network, trusts, weighting))
+  heights = adjusted_heights(network.names.size, evidence_in(network, trusts, weighting))
   corrections = List.filled_by(trusts.size, i => correct(network.links[i], trusts[i], heights))
   fit = fit_of(network, heights, corrections, weighting)
   Adjustment { heights, corrections, fit }
 }
 
-// All that the heights are worked out from. It has nothing of a doubtful link, and doesn't show
-// which way a stretch was walked.
-data Evidence {
-  held: List<Int?>,  // Each node's height, if it's held.
-  observations: List<Observation>,
+// What one link says about the heights, which are worked out from nothing else.
+type Evidence = held(Node, Int) | observed(Observation) | nothing
+
+fn evidence_in(network: Network, trusts: [Trust], weighting: Weighting) -> List<Evidence> {
+  List.filled_by(trusts.size, i => evidence_from(network.links[i], trusts[i], weighting))
 }
 
-fn evidence_in(network: Network, trusts: [Trust], weighting: Weighting) -> Evidence {
-  held = held_heights(network, trusts)
-  var observations = List<Observation>()
-  for index, link in network.links {
-    if link.source is :stretch(_) and trusts[index] is not :doubtful {
-      if observe(link, weighting.variance(link), held) is some(each) { observations.push(each) }
-    }
-  }
+fn evidence_from(link: Link, trust: Trust, weighting: Weighting) -> Evidence {
+  if trust is :doubtful or link.from == link.to { return :nothing }
+  if link.source is :known(known) { return :held(link.from, known.height) }
 
-  Evidence { held, observations }
+  // The lower node comes first, so that the stretch's direction can't affect any rounding.
+  :observed(Observation {
+    from: min(link.from, link.to),
+    to: max(link.from, link.to),
+    rise: if link.from < link.to { link.rise } else { -link.rise },
+    variance: weighting.variance(link),
+  })
 }
 
-fn held_heights(network: Network, trusts: [Trust]) -> List<Int?> {
-  var held = List<Int?>.filled(network.names.size, none)
-  for index, link in network.links {
-    if link.source is :known(known) and trusts[index] is not :doubtful {
-      held[link.from] = Int(known.height)
-    }
+fn held_heights(node_count: Size, evidence: [Evidence]) -> List<Int?> {
+  var held = List<Int?>.filled(node_count, none)
+  for each in evidence {
+    if each is :held(node, units) { held[node] = units }
   }
 
   held
 }
 
-// A held marker can't move, so the datum stands in for it. Returns none for a stretch between two
-// of those, or back to its own start, since it says nothing about any height.
-fn observe(link: Link, variance: Variance, held: [Int?]) -> Observation? {
-  (from, start) = if held[link.from] is some(height) { (datum, height) } else { (link.from, 0) }
-  (to, end) = if held[link.to] is some(height) { (datum, height) } else { (link.to, 0) }
-  rise = link.rise + start - end
-
-  // The lower node comes first, so that the stretch's direction can't affect any rounding.
-  if from < to {
-    Observation { from, to, rise, variance }
-  } else if to < from {
-    Observation { from: to, to: from, rise: -rise, variance }
-  } else {
-    none
-  }
+// A held marker can't move, so the datum stands in for it.
+fn anchored(observation: Observation, held: [Int?]) -> Observation {
+  Observation { from, to, rise, variance } = observation
+  (behind, start) = if held[from] is some(height) { (datum, height) } else { (from, 0) }
+  (ahead, end) = if held[to] is some(height) { (datum, height) } else { (to, 0) }
+  Observation { from: behind, to: ahead, rise: rise + start - end, variance }
 }
 
-fn adjusted_heights(evidence: Evidence) -> List<AdjustedHeight?> {
-  Evidence { held, observations } = evidence
-  solved = least_squares.solve(held.size, observations)
-  is_unchecked = hang_on_one(held.size, observations)
-  List.filled_by(held.size, node => {
+fn adjusted_heights(node_count: Size, evidence: [Evidence]) -> List<AdjustedHeight?> {
+  held = held_heights(node_count, evidence)
+  observations = evidence.filter_map(each => {
+    if each is :observed(observation) { anchored(observation, held) } else { none }
+  })
+
+  solved = least_squares.solve(node_count, observations)
+  is_unchecked = hang_on_one(node_count, observations)
+  List.filled_by(node_count, node => {
     if held[node] is some(units) {
       AdjustedHeight { units, status: :held }
     } else if node != datum and solved[node] is some(units) {
