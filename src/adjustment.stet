@@ -1,8 +1,10 @@
 // Adjusts the heights by least squares, using every stretch that isn't in doubt.
+part proofs/adjustment
+
 import graph
 import ./heights { Trust }
 import ./least_squares { Observation, Variance }
-import ./network { Link, Network, Node, datum }
+import ./network { Link, Network, Node, Step, datum }
 
 // What a stretch's error is taken to grow with. The fit is given for one `unit` of that.
 pub table Weighting | unit: Str | variance_per_unit: Int {
@@ -46,11 +48,79 @@ pub data Adjustment {
 // for repeats that differ.
 pub fn Adjustment.of(network: Network, trusts: [Trust], weighting: Weighting) -> Adjustment {
   require trusts.size == network.links.size
+  claim result.heights.size == network.names.size
+  claim result.holds_the_known_heights(network, trusts)
+  claim result.has_corrections_for(network)
+
+  // A stretch is used just if it isn't doubtful and both of its ends have heights.
+  claim every i, correction in result.corrections {
+    (correction is some(:used(_)))
+      == (trusts[i] is not :doubtful and result.corrected_rise(network, i) is not none)
+  }
 
   heights = adjusted_heights(network.names.size, evidence_in(network, trusts, weighting))
   corrections = List.filled_by(trusts.size, i => correct(network.links[i], trusts[i], heights))
   fit = fit_of(network, heights, corrections, weighting)
   Adjustment { heights, corrections, fit }
+}
+
+// The corrected rises close any loop whose stretches all have corrections, listed or not.
+pub proof fn corrected_rises_close_every_loop(
+  adjustment: Adjustment,
+  network: Network,
+  steps: [Step],
+  start: Node,
+) {
+  require adjustment.has_corrections_for(network), network.is_route(steps, start, start)
+  require every step in steps { adjustment.corrected_rise(network, step.link) is not none }
+
+  claim adjustment.rise_along(network, steps) == 0
+
+  a_route_rises_by_its_ends(adjustment, network, steps, start, start)
+}
+
+// Whatever the doubtful stretches and known heights say, the heights are the same.
+pub proof fn doubtful_links_pull_nothing(
+  one: Network,
+  other: Network,
+  trusts: [Trust],
+  weighting: Weighting,
+) {
+  require one.names == other.names, one.links.size == trusts.size, other.links.size == trusts.size
+  require every i, trust in trusts { trust is :doubtful or one.links[i] == other.links[i] }
+
+  claim if Adjustment.of(one, trusts, weighting) returns first
+      and Adjustment.of(other, trusts, weighting) returns second {
+    first.heights == second.heights
+  }
+
+  prove if evidence_in(one, trusts, weighting) returns first
+      and evidence_in(other, trusts, weighting) returns second {
+    first == second
+  }
+}
+
+// Given the same trusts, the heights are the same whichever way each stretch was walked.
+pub proof fn direction_changes_no_height(
+  one: Network,
+  other: Network,
+  trusts: [Trust],
+  weighting: Weighting,
+) {
+  require one.names == other.names, one.links.size == trusts.size, other.links.size == trusts.size
+  require every i, link in one.links {
+    link == other.links[i] or are_opposite(link, other.links[i])
+  }
+
+  claim if Adjustment.of(one, trusts, weighting) returns first
+      and Adjustment.of(other, trusts, weighting) returns second {
+    first.heights == second.heights
+  }
+
+  prove if evidence_in(one, trusts, weighting) returns first
+      and evidence_in(other, trusts, weighting) returns second {
+    first == second
+  }
 }
 
 // What one link says about the heights, which are worked out from nothing else.
@@ -74,6 +144,15 @@ fn evidence_from(link: Link, trust: Trust, weighting: Weighting) -> Evidence {
 }
 
 fn held_heights(node_count: Size, evidence: [Evidence]) -> List<Int?> {
+  claim result.size == node_count
+  claim every each in evidence {
+    if each is :held(node, _) { node < node_count and result[node] is not none }
+  }
+
+  claim every node, height in result {
+    if height is some(units) { evidence.has(:held(node, units)) }
+  }
+
   var held = List<Int?>.filled(node_count, none)
   for each in evidence {
     if each is :held(node, units) { held[node] = units }
@@ -158,7 +237,68 @@ fn fit_of(
 
   spare_count = used_count - heights.count(height => height?.status is some(:adjusted | :unchecked))
   if spare_count == 0 { return none }
-  error =
-    (squares / F64(spare_count)).sqrt().round().to_int() else panic("it's of the corrections' size")
+  error = (squares / F64(spare_count)).sqrt().round().to_int() else panic("the fit is finite")
   Fit { error, weighting, spare_count }
+}
+
+// The rest of this file defines the claims' terms.
+
+spec fn Adjustment.units_at(self, node: Int) -> Int? { (try try @heights.get(node)).units }
+
+// Each known height that isn't doubtful is held, and each held height is one of those, unmoved.
+spec fn Adjustment.holds_the_known_heights(self, network: Network, trusts: [Trust]) -> Bool {
+  (every i, link in network.links {
+    if link.source is :known(_) and trusts.get(i) is some(:checked | :unchecked) {
+      @heights.get(link.from) is some(some(height)) and height.status is :held
+    }
+  })
+    and every node, entry in @heights {
+      if entry is some(height) and height.status is :held {
+        any i, link in network.links {
+          link.from == node
+            and link.source is :known(known)
+            and known.height == height.units
+            and trusts.get(i) is some(:checked | :unchecked)
+        }
+      }
+    }
+}
+
+// A stretch has a corrected rise just if both of its ends have heights, and it's their difference.
+spec fn Adjustment.has_corrections_for(self, network: Network) -> Bool {
+  @corrections.size == network.links.size and every i, link in network.links {
+    if link.source is :stretch(_)
+        and @units_at(link.from) is some(start)
+        and @units_at(link.to) is some(end) {
+      @corrected_rise(network, i) == end - start
+    } else {
+      @corrected_rise(network, i) is none
+    }
+  }
+}
+
+spec fn Adjustment.corrected_rise(self, network: Network, index: Int) -> Int? {
+  link = try network.links.get(index)
+  match try try @corrections.get(index) {
+    :used(units) | :left_out(some(units)) => link.rise + units
+    :left_out(none) => none
+  }
+}
+
+spec fn Adjustment.rise_along(self, network: Network, steps: [Step]) -> Int {
+  steps.sum(step => {
+    rise = @corrected_rise(network, step.link) else 0
+    if step.is_reversed { -rise } else { rise }
+  })
+}
+
+// They're one stretch, walked from either end.
+spec fn are_opposite(out: Link, home: Link) -> Bool {
+  out.source is :stretch(there)
+    and home.source is :stretch(again)
+    and again.legs.size == there.legs.size
+    and home.from == out.to
+    and home.to == out.from
+    and home.rise == -out.rise
+    and home.length == out.length
 }

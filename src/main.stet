@@ -102,6 +102,9 @@ fn print_report(file: cli.File, options: ReportOptions) -> Exit {
 }
 
 fn adjust(file: cli.File, options: ReportOptions, weighting: Weighting) -> Exit {
+  // Nothing is printed unless the C module accepted the whole book.
+  claim before print(_) { Packed.decode returned _ }
+
   book = read_book(file)
   if book.known.is_empty() { fail bad_input(file, "there's no known height to adjust to") }
 
