@@ -35,8 +35,6 @@ proof fn a_route_goes_on(
       height.has_a_route(node, network, trusts)
     }
   } by {
-    prove network.is_route(route.steps + [step], datum, node)
-
     // The new height's route is its base's, with one more step.
     a_route_is_enough(height, Route { steps: route.steps + [step] }, node, network, trusts)
   }

@@ -45,6 +45,7 @@ proof fn a_rank_has_one_value(a: i32, values: [i32], b: i32, reordered: [i32], r
     values.count(other => other <= a) <= values.count(other => other < b)
   }
 
+  // Likewise with the two exchanged, so neither is the lower.
   prove if b < a {
     values.count(other => other <= b) <= values.count(other => other < a)
   }
