@@ -1,7 +1,7 @@
 # Notes
 
 ## Open questions
-None.
+- `adjust --csv FILE` is to replace FILE without asking, but rule 7 says that a book is never overwritten. Rule 7 wins, so a FILE that's a book is refused. Should a book's text, as `pack` reads it, be protected too? For now it's replaced like any other file.
 
 ## Rules that must always hold
 1. A measured height difference is the exact sum of its setups, in whole instrument units.
@@ -16,6 +16,8 @@ None.
 10. The corrected rises close every loop exactly, and no held height moves.
 11. A stretch that's left out, or a known height that isn't held, never pulls an adjusted height toward itself.
 12. Walking a stretch the other way changes no adjusted height, even one that's halfway.
+13. The file that `adjust --csv` saves has exactly the markers, heights and statuses that are printed.
+14. Whatever fails, I have the whole old CSV file or the whole new one, never a part or a mixture.
 
 ## Other rules
 - The packed format is the one that c/level_records.h defines, with heights in units of 0.01 mm. It and the default tolerances in README.md are settled.
@@ -26,6 +28,8 @@ None.
 - `adjust` leaves out the stretches that Remeasure lists for a missed loop or for repeats that differ, and holds the known heights that it doesn't list. It doesn't test the remaining loops again.
 - A stretch's weight in `adjust` is one over its length, which counts as at least 1 m. With `--by-setups` it's one over its setups, not counting any that's canceled whole.
 - `adjust` refuses a book with no known height. A book whose known heights are all listed under Remeasure isn't refused, and all of its markers are `unknown`.
+- `adjust --csv` takes any FILE that begins with a book's four-byte header for a book, even a damaged one, and exits with 3. So it does if FILE is there but can't be read, since that might be a book.
+- `adjust --csv` saves FILE before it prints. If the printing then fails, the exit code is 3, and FILE is the new one.
 - A height stays `checked` when one error elsewhere explains its missed loops. So two like errors in neighboring loops can put the blame on the stretch between them, and the wrong heights read `checked` until that's remeasured.
 - Only the listed loops are tested. Of three runs of one stretch that read 0, +3.9 and -3.9 mm, where 4 mm is allowed, each of the last two is compared with the first, and all pass.
 - Setups are numbered from 1 through the book, including canceled ones. A record's number in a message is its line in `dump`.
