@@ -33,6 +33,12 @@ pub fn render_adjusted(survey: Survey, adjustment: Adjustment) -> Text {
   sections.join("\n")
 }
 
+// No cell needs quotes, since a name has no comma, quote or space.
+pub fn render_csv(network: Network, adjustment: Adjustment) -> Text {
+  rows = adjusted_height_rows(network, adjustment, no_height: "")
+  "marker,height_m,status\n" + rows.map(row => row.join(",") + "\n").join("")
+}
+
 fn section(title: Str, body: Str) -> Text {
   if body.is_empty() { return "{title}\n  none\n" }
   "{title}\n" + body.lines().map(line => "  {line}\n").join("")
@@ -122,16 +128,27 @@ fn route_text(network: Network, circuit: Loop) -> Text {
 
 fn adjusted_heights_table(network: Network, adjustment: Adjustment) -> Text {
   var rows: List<List<Text>> = [["marker", "height m", "status"]]
+  rows.append(adjusted_height_rows(network, adjustment, no_height: "-"))
+  table_text(rows, [:left, :right])
+}
+
+// Each marker's name, height and status, for both the printed table and the CSV file.
+fn adjusted_height_rows(
+  network: Network,
+  adjustment: Adjustment,
+  no_height: Str,
+) -> List<List<Text>> {
+  var rows = List<List<Text>>()
   for node in network.markers() {
     name = network.names[node]
     if adjustment.heights[node] is some(height) {
       rows.push([name, "{HeightMeters.units(height.units)}", height.status.name])
     } else {
-      rows.push([name, "-", "unknown"])
+      rows.push([name, no_height, "unknown"])
     }
   }
 
-  table_text(rows, [:left, :right])
+  rows
 }
 
 fn corrections_table(network: Network, adjustment: Adjustment) -> Text {

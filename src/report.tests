@@ -569,3 +569,20 @@ test "walking any of a book's stretches the other way changes no printed height,
   expect rows_of(after, "Adjusted heights").sorted() == rows_of(before, "Adjusted heights").sorted()
   expect section_of(after, "Fit") == section_of(before, "Fit")
 }
+
+test "the CSV has just the printed markers, heights and statuses, in their order" (
+  work: CarefulSurvey,
+  blunder: (u8, i16)?,
+  weighting: Weighting,
+) {
+  book = book_of(walks_with(work, blunder), work.known())
+  found = Survey.of(book, survey.Tolerances { loop_miss: 400, repeat_spread: 50 })
+  adjusted = Adjustment.of(found.network, found.trusts(), weighting)
+  var expected = "marker,height_m,status\n"
+  for row in rows_of(render_adjusted(found, adjusted), "Adjusted heights") {
+    height = if row[2] == "unknown" { "" } else { row[1] }
+    expected += "{row[0]},{height},{row[2]}\n"
+  }
+
+  expect render_csv(found.network, adjusted) == expected
+}
