@@ -1,5 +1,5 @@
 // levelbook report BOOK [--loop-tolerance MM] [--repeat-tolerance MM]
-// levelbook adjust BOOK [--loop-tolerance MM] [--repeat-tolerance MM] [--by-setups]
+// levelbook adjust BOOK [--loop-tolerance MM] [--repeat-tolerance MM] [--by-setups] [--csv FILE]
 // levelbook dump BOOK
 // levelbook pack TEXT --out BOOK
 import cli
@@ -34,6 +34,11 @@ fn ReportOptions.tolerances(self) -> Tolerances {
 
 data AdjustOptions {
   by_setups: Bool,  // weigh a stretch by its setups and not its length, for steep ground
+  csv: cli.File?,   // also save the heights in FILE, replacing it unless it's a book
+}
+
+fn AdjustOptions.weighting(self) -> Weighting {
+  if @by_setups { :by_setups } else { :by_length }
 }
 
 data PackOptions {
@@ -46,7 +51,7 @@ ReportOptions is cli.Cli {
   loop_tolerance as "--loop-tolerance MM", repeat_tolerance as "--repeat-tolerance MM"
 }
 
-AdjustOptions is cli.Cli
+AdjustOptions is cli.Cli { csv as "--csv FILE" }
 PackOptions is cli.Cli { out as "-o --out BOOK" }
 
 table Exit     | code: u8 {
@@ -101,7 +106,7 @@ fn print_report(file: cli.File, options: ReportOptions) -> Exit {
   exit_for(survey)
 }
 
-fn adjust(file: cli.File, options: ReportOptions, weighting: Weighting) -> Exit {
+fn adjust(file: cli.File, options: ReportOptions, adjust_options: AdjustOptions) -> Exit {
   // Nothing is printed unless the C module accepted the whole book.
   claim before print(_) { Packed.decode returned _ }
 
@@ -109,8 +114,32 @@ fn adjust(file: cli.File, options: ReportOptions, weighting: Weighting) -> Exit 
   if book.known.is_empty() { fail bad_input(file, "there's no known height to adjust to") }
 
   survey = Survey.of(book, options.tolerances())
-  print(report.render_adjusted(survey, Adjustment.of(survey.network, survey.trusts(), weighting)))
+  adjusted = Adjustment.of(survey.network, survey.trusts(), adjust_options.weighting())
+
+  // This comes first, so that nothing is printed if it fails.
+  if adjust_options.csv is some(csv) {
+    save_unless_book(csv, report.render_csv(survey.network, adjusted))
+  }
+
+  print(report.render_adjusted(survey, adjusted))
   exit_for(survey)
+}
+
+// A damaged book counts too, since `dump` can still recover its records.
+fn save_unless_book(file: cli.File, text: Str) {
+  // An update looks again if the file changes meanwhile, and takes turns with `pack`.
+  io.update(file.path(), contents => {
+    if contents is some(bytes) and bytes.starts_with(packed.header) {
+      fail Failure {
+        exit: :write_failed,
+        message: "{file}: this is a level book, so it isn't replaced",
+      }
+    }
+
+    copy text.bytes
+  }) catch io.Error(e) {
+    fail Failure { exit: :write_failed, message: "{e.unquoted()}" }
+  }
 }
 
 fn exit_for(survey: Survey) -> Exit {
@@ -142,13 +171,13 @@ fn pack(file: cli.File, options: PackOptions) -> Exit {
 }
 
 fn run(command: Command) -> Exit {
-  // No book is overwritten, since the only way to change a file is one that refuses a taken name.
-  claim never uses files except [files.read, io.save_new]
+  // No book is overwritten, since one way to change a file refuses a taken name, and the other a
+  // book.
+  claim never uses files except [files.read, io.save_new, save_unless_book]
 
   match command {
     :report(file, options) => print_report(file, options)
-    :adjust(file, options, AdjustOptions { by_setups }) =>
-      adjust(file, options, if by_setups { :by_setups } else { :by_length })
+    :adjust(file, options, adjust_options) => adjust(file, options, adjust_options)
     :dump(file) => dump(file)
     :pack(file, options) => pack(file, options)
   }

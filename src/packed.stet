@@ -1,6 +1,9 @@
 // Calls the C module in c/, which writes and reads packed books. packed.c answers the port.
 import ./records { Record }
 
+// Every book begins with this, and a file that doesn't is `not_a_book`.
+pub const header = "LVB1"
+
 pub table Fault  | message: Str {
   not_a_book     | "this isn't a level book"
   truncated      | "the book is cut short"

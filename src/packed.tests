@@ -67,3 +67,10 @@ test "the 30th of February is refused, though its checksum is right" {
     ..,
   }
 }
+
+test "the C module takes a file for a book just if it begins with the header" (rest: List<u8>) {
+  file = concat([each("LVB1", "LVB", "LVB2", "lvb1", ""), rest])
+  var is_book = true
+  _ = Packed.decode(file) catch Damage(damage) { is_book = damage.fault is not :not_a_book }
+  expect is_book == file.starts_with(header)
+}
