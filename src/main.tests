@@ -707,3 +707,53 @@ test "the other commands don't take --csv" with scenarios {
     expect read_file("heights.csv") is none
   })
 }
+
+test "whatever fails, the file is the whole old one or the whole new one" with scenarios {
+  with_tool(() => {
+    pack_book(ridge)
+    if each(true, false) { write_file("heights.csv", old_csv) }
+    check_all_or_nothing("adjust book --csv heights.csv")
+  })
+}
+
+test "a full or failing disk leaves the old file, and nothing is printed" with scenarios {
+  with_tool(() => {
+    pack_book(ridge)
+    write_file("heights.csv", old_csv)
+    scenarios.set_disk_fault(each(:full, :error))
+    result = run_command("adjust book --csv heights.csv")
+    expect result.exit_code == 3 and result.stdout == "" and result.stderr.contains("heights.csv")
+    expect read_file("heights.csv") == old_csv
+  })
+}
+
+test "a file that can't be read isn't replaced, since it might be a book" with scenarios {
+  with_tool(() => {
+    pack_book(ridge)
+    write_file("heights.csv", old_csv)
+    scenarios.main_host().edit_disk(disk => disk.denied = ["heights.csv"])
+    expect run_command("adjust book --csv heights.csv")
+      == save_failure("heights.csv: access is denied")
+    expect read_file("heights.csv") == old_csv
+  })
+}
+
+test "two adjusts that save to one name take turns" with scenarios {
+  with_tool(() => {
+    pack_book(ridge)
+    if each(true, false) { write_file("heights.csv", old_csv) }
+    check_concurrent("adjust book --csv heights.csv", "adjust book --by-setups --csv heights.csv")
+  })
+}
+
+test "a book that's packed while the heights are being saved isn't overwritten" with scenarios {
+  with_tool(() => {
+    pack_book(ridge)
+    (saving, packing) = ("adjust book --csv taken", "pack in -o taken")
+    if each(true, false) {
+      check_concurrent(saving, packing)
+    } else {
+      check_concurrent(packing, saving)
+    }
+  })
+}

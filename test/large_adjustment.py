@@ -32,13 +32,20 @@ def check(shape, stretches, heights, *options):
     program = os.environ["PROGRAM"]
     subprocess.run([program, "pack", "text", "--out", shape], check=True)
     output = subprocess.run(
-        [program, "adjust", shape, *options], stdout=subprocess.PIPE, text=True, timeout=SECONDS_ALLOWED, check=True
+        [program, "adjust", shape, "--csv", "heights.csv", *options],
+        stdout=subprocess.PIPE,
+        text=True,
+        timeout=SECONDS_ALLOWED,
+        check=True,
     ).stdout
     rows = [row.split() for row in output.split("\n\n")[0].splitlines()[2:]]
     assert len(rows) == len(heights), shape
     for name, height, status in rows:
         assert int(height.replace(".", "")) == heights[int(name[1:])], (shape, name)
         assert status == ("held" if name == "M0" else "adjusted"), (shape, name)
+
+    lines = ["marker,height_m,status\n"] + [",".join(row) + "\n" for row in rows]
+    assert Path("heights.csv").read_bytes() == "".join(lines).encode(), shape
 
 
 def check_network(shape, marker_count, loops, setups):

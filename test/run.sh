@@ -32,6 +32,34 @@ diff "$sample/khumbu.report" out
 expect_exit 1 "$PROGRAM" adjust khumbu.lvb
 diff "$sample/khumbu.adjusted" out
 
+echo old > heights.csv
+expect_exit 1 "$PROGRAM" adjust khumbu.lvb --csv heights.csv
+diff "$sample/khumbu.adjusted" out
+diff "$sample/khumbu.csv" heights.csv
+
+# A link to the file stays a link.
+echo old > heights.csv
+ln -s heights.csv office.csv
+expect_exit 1 "$PROGRAM" adjust khumbu.lvb --csv office.csv
+test -L office.csv
+diff "$sample/khumbu.csv" heights.csv
+
+# The file is saved before the printing fails.
+expect_exit 3 sh -c '"$PROGRAM" adjust khumbu.lvb --csv unprinted.csv > /dev/full'
+diff "$sample/khumbu.csv" unprinted.csv
+
+# A book isn't replaced under another name, and a pipe can't be.
+cp khumbu.lvb before.lvb
+ln -s khumbu.lvb symbolic.csv
+ln khumbu.lvb hard.csv
+mkfifo pipe.csv
+for name in symbolic.csv hard.csv pipe.csv; do
+  expect_exit 3 "$PROGRAM" adjust khumbu.lvb --csv "$name"
+  expect_text err "$name"
+  test ! -s out
+done
+cmp before.lvb khumbu.lvb
+
 expect_exit 2 "$PROGRAM" dump missing
 expect_text err 'no such file or folder'
 
