@@ -110,6 +110,16 @@ fn adjust(file: cli.File, options: ReportOptions, adjust_options: AdjustOptions)
   // Nothing is printed unless the C module accepted the whole book.
   claim before print(_) { Packed.decode returned _ }
 
+  // Nothing is saved unless it's asked for, and the book was accepted and has a known height.
+  claim before save_unless_book(saved, _) {
+    adjust_options.csv == saved
+      and Packed.decode returned _
+      and any Book.of(_) returned read { not read.known.is_empty() }
+  }
+
+  // If a file is asked for, nothing is printed until it has been saved.
+  claim before print(_) { adjust_options.csv is none or save_unless_book returned _ }
+
   book = read_book(file)
   if book.known.is_empty() { fail bad_input(file, "there's no known height to adjust to") }
 
@@ -127,8 +137,16 @@ fn adjust(file: cli.File, options: ReportOptions, adjust_options: AdjustOptions)
 
 // A damaged book counts too, since `dump` can still recover its records.
 fn save_unless_book(file: cli.File, text: Str) {
+  claim never uses files except [io.update]
+  claim io.update.calls.size <= 1
+  claim if succeeds { io.update returned _ }
+
   // An update looks again if the file changes meanwhile, and takes turns with `pack`.
   io.update(file.path(), contents => {
+    // Any file but a book is replaced, by just the text.
+    claim fails == (contents is some(bytes) and bytes.starts_with("LVB1"))
+    claim if succeeds { result == text.bytes }
+
     if contents is some(bytes) and bytes.starts_with(packed.header) {
       fail Failure {
         exit: :write_failed,
@@ -174,6 +192,7 @@ fn run(command: Command) -> Exit {
   // No book is overwritten, since one way to change a file refuses a taken name, and the other a
   // book.
   claim never uses files except [files.read, io.save_new, save_unless_book]
+  claim never uses save_unless_book except [adjust]
 
   match command {
     :report(file, options) => print_report(file, options)
