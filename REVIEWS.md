@@ -21,3 +21,21 @@ README.md or NOTES.md allows each of these, but it could hurt a user. Each was t
 6. **A failed `dump` can pack as a sound book.** A dump whose output failed before its `cancel` lines exited with 3, but its text packed, and B's height came from a canceled setup. A book with a damaged header dumps as nothing, which packs as an empty book whose report exits with 0. Should a dump have a last line that `pack` looks for?
 7. **A good run is left out with its bad return, even when a repeat shows which is bad.** A to B rises 1 m, and the return has two backsights 20 mm apart. Remeasure names the sighting that explains the miss, but `adjust` leaves out both runs, and B is `unknown` until that sighting is canceled. README.md says this happens if "nothing shows which is wrong". Should the repeat settle it?
 8. **A spreadsheet may change a marker's name.** `007` and `-A1` are saved as printed, as the ticket asks, and may be read as a number and a formula. No spreadsheet was tried.
+
+## 2027-01-09, a second review, at dd03d46
+**No bug was found.**
+
+### What was tried
+All of it was on the built program, in places that the first review didn't name.
+- 6,000 generated books, packed by a separate writer. They had repeats in any order, late cancellations, flawed setups, reused temporary names, days that come back, names such as `damaged` and `none`, the extremes of every field, and tolerances from 0 to 1000. Stretches, loop sums, the exact ends of each suspect's range, the sightings that are blamed, adjusted heights by both weightings, the fit and the exit codes all agreed with a separate model. Each book also dumped and packed to the same bytes.
+- 3,000 small networks with two bad stretches, looking for a blunder that `adjust` still uses. 28 had a used correction of over 10 mm, which led to gap 10.
+- 18 shapes of network, each of about 100,000 setups or more, in four states: sound, with a tenth of the stretches bad, with every repeat in dispute, and with sights from 1 cm to 655 m. None panicked, and the slowest took 6 s.
+- A book read from a pipe, a 47 MB book cut short, and a 5 GB file that isn't a book. A book overwritten during a run, and the C sandbox paused for 70 s or killed. The kill stops the program with 101, and leaves the old CSV file.
+- `--csv` to a file that's locked, hard-linked or also standard output, and with a missing or odd value. Running through a link, with closed streams, with no environment, and from a deleted folder.
+
+### More gaps for the owner to decide
+README.md or NOTES.md allows each of these too. They're numbered on from the first review's, and the worst is first.
+
+9. **A steady drift along a line that's run both ways passes.** M0 is known, at 100 m. Fifty 1 km stretches to M50 each rise 1.000 m, and each return falls 1.005 m. Every pair is within its 5.65 mm, so there's nothing to remeasure, and the exit code is 0. But the whole way out and back misses by 250 mm where 40 mm is allowed, and that loop isn't listed. `report` gives M50 as 150.000 m, `checked`, and `adjust` as 150.125 m, with a fit of 3.54 mm. Knowing M50 as 150 m doesn't show it either, unless the returns come first in the book, when the exit code is 1. Gap 1 has the same cause, but here the miss grows with the line. Should the whole out-and-back be tested?
+10. **If a run and its return share an error, `adjust` uses a loop that misses.** A is known, at 100 m. Each side of a triangle, 500 m long, is run and then returned. A to B rises 1.1 m both ways, though it's really 1 m, as when the staff stood on the wrong bolt at B for that pair. B to C rises 1 m, and C to A falls 2 m. The three outward runs miss by 100 mm where 4.89 mm is allowed, and are listed and left out. The three returns miss by just as much, but aren't listed. So `report` gives B as 101.10000 m, `checked`, and `adjust` gives B as 101.06667 m and C as 102.03333 m, both `adjusted`, where 101 and 102 are right. The exit code is 1 and the fit is 81.65 mm, but the CSV file shows no sign of doubt. Should a return be in doubt along with a run that it agrees with, or should `adjust` test the loops that remain?
+11. **One bad tie to a second known height blanks every height.** A is known at 100 m and C at 102 m. A to B rises 1 m, and its return agrees. A single run from B to C rises 1.02 m. That run and both known heights are listed, so `adjust` holds nothing, and `--csv` replaces the last evening's heights with `A,,unknown`, `B,,unknown` and `C,,unknown`. The exit code is 1. Should there be a way to say that a known height is beyond doubt?
