@@ -757,3 +757,125 @@ test "a book that's packed while the heights are being saved isn't overwritten" 
     }
   })
 }
+
+// Each side is run both ways, and stretches 1 and 2 share an error.
+const triangle = """
+  # The staff may have stood on the wrong bolt at B in the morning.
+  day 2026-10-24
+  known A 100.00000
+  setup
+  back 1 A 1.60000 250.00
+  fore 2 B 0.50000 250.00
+  setup
+  back 3 B 0.50000 125.00
+  fore 4 ~T1 1.00000 125.00
+  setup
+  back 5 ~T1 0.90000 125.00
+  fore 6 A 1.50000 125.00
+  setup
+  back 7 B 1.50000 250.00
+  fore 8 C 0.50000 250.00
+  setup
+  back 9 C 0.50000 125.00
+  fore 10 ~T1 1.00000 125.00
+  setup
+  back 11 ~T1 1.00000 125.00
+  fore 12 B 1.50000 125.00
+  setup
+  back 13 C 0.40000 250.00
+  fore 14 A 2.40000 250.00
+  setup
+  back 15 A 1.50000 125.00
+  fore 16 ~T1 0.50000 125.00
+  setup
+  back 17 ~T1 1.70000 125.00
+  fore 18 C 0.70000 125.00
+  setup
+  back 19 A 1.50000 50.00
+  fore 20 D 1.00000 50.00
+  setup
+  back 21 D 1.00000 50.00
+  fore 22 A 1.50040 50.00
+  """
+
+test "returns that miss as their outward runs do are in doubt too" with scenarios {
+  with_tool(() => {
+    pack_book(triangle)
+    remeasure = """
+      Remeasure
+        stretch 1, A to B on 2026-10-24
+          it's on a loop that misses, and no single error explains the misses there
+        stretch 3, B to C on 2026-10-24
+          it's on a loop that misses, and no single error explains the misses there
+        stretch 5, C to A on 2026-10-24
+          it's on a loop that misses, and no single error explains the misses there
+        stretch 2, B to A on 2026-10-24
+          it's on a loop that misses without the other suspects
+        stretch 4, C to B on 2026-10-24
+          it's on a loop that misses without the other suspects
+        stretch 6, A to C on 2026-10-24
+          it's on a loop that misses without the other suspects
+
+      """
+
+    reported = """
+      Heights
+        marker   height m  status    source
+        A       100.00000  given     known height
+        B       101.10000  doubtful  stretch 1 from A
+        C       102.00000  doubtful  stretch 5 from A
+        D       100.50000  checked   stretch 7 from A
+
+      Stretches
+        stretch  day         from  to  setups  length m    rise m
+        1        2026-10-24  A     B   1         500.00  +1.10000
+        2        2026-10-24  B     A   2-3       500.00  -1.10000
+        3        2026-10-24  B     C   4         500.00  +1.00000
+        4        2026-10-24  C     B   5-6       500.00  -1.00000
+        5        2026-10-24  C     A   7         500.00  -2.00000
+        6        2026-10-24  A     C   8-9       500.00  +2.00000
+        7        2026-10-24  A     D   10        100.00  +0.50000
+        8        2026-10-24  D     A   11        100.00  -0.50040
+
+      Loops
+        loop  length m  miss mm  allowed mm  result  route [stretch]
+        1      1000.00     0.00        4.00  closes  A [1] B [2] A
+        2      1000.00     0.00        4.00  closes  B [3] C [4] B
+        3      1500.00  +100.00        4.89  MISSES  A [1] B [3] C [5] A
+        4      1000.00     0.00        4.00  closes  C [5] A [6] C
+        5       200.00    -0.40        1.78  closes  A [7] D [8] A
+        6      1500.00  -100.00        4.89  MISSES  C [4] B [2] A [6] C
+
+
+      """
+    expect run_command("report book")
+      == CommandResult { exit_code: 1, stdout: reported + remeasure }
+
+    adjusted = """
+      Adjusted heights
+        marker   height m  status
+        A       100.00000  held
+        B               -  unknown
+        C               -  unknown
+        D       100.50020  adjusted
+
+      Corrections
+        stretch  from  to    rise m  correction mm  use
+        1        A     B   +1.10000              -  left out
+        2        B     A   -1.10000              -  left out
+        3        B     C   +1.00000              -  left out
+        4        C     B   -1.00000              -  left out
+        5        C     A   -2.00000              -  left out
+        6        A     C   +2.00000              -  left out
+        7        A     D   +0.50000          +0.20  used
+        8        D     A   -0.50040          +0.20  used
+
+      Fit
+        0.89 mm in 1 km, with 1 spare
+
+
+      """
+    expect run_command("adjust book")
+      == CommandResult { exit_code: 1, stdout: adjusted + remeasure }
+  })
+}
