@@ -89,3 +89,33 @@ pub fn CarefulSurvey.walks(self) -> List<Walk> {
     Walk { from: walk.from, to: walk.to, stations }
   })
 }
+
+// Two markers on level ground. All the runs between them share `error`, as if from a wrong bolt.
+pub data Pair { from: Place, to: Place, error: i16, passes: Passes }
+pub type Passes = List<Pass> where 1 <= it.size <= 3
+
+// One of those runs. The book has them in the order of their turns.
+pub data Pass { turn: u8, noise: i8, is_reversed: Bool, care: Care }
+pub type Care = one_setup | two_setups | three_setups | repeats_differ
+
+// Every setup is as long as any other, so many routes tie.
+pub fn walks_between(pairs: [Pair]) -> List<Walk> {
+  level = Station { back: [0], fore: [0], distance: 5000 }
+  var turns = List<(u8, Walk)>()
+  for pair in pairs {
+    for pass in pair.passes {
+      first = Station { ..level, back: [i32(pair.error) + pass.noise] }
+      stations: List<Station> = match pass.care {
+        :one_setup => [first]
+        :two_setups => [first, level]
+        :three_setups => [first, level, level]
+        :repeats_differ => [Station { ..first, fore: [-100, 100] }]
+      }
+
+      walk = Walk { from: pair.from, to: pair.to, stations }
+      turns.push((pass.turn, if pass.is_reversed { walk.reversed() } else { walk }))
+    }
+  }
+
+  turns.sorted_by(((turn, _)) => turn).map(((_, walk)) => walk)
+}

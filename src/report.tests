@@ -1,5 +1,7 @@
 import ./adjustment { Weighting }
-import ./fieldwork { CarefulStation, CarefulSurvey, CarefulWalk, Known, Station, Walk, book_of }
+import ./fieldwork {
+  CarefulStation, CarefulSurvey, CarefulWalk, Known, Pair, Station, Walk, book_of, walks_between,
+}
 import ./fixtures { Place, read_book }
 import ./records { Side }
 
@@ -490,6 +492,33 @@ test "the least error that any loop at all could show is printed under Remeasure
     walks[bad].stations[0].back[0] = i32(error)
     expect corrects(reasons_for(printed(walks, known), "stretch {bad + 1},"), error)
   }
+}
+
+fn is_in_doubt(report: Str, heading: Str) -> Bool {
+  reasons_for(report, heading).any(reason => reason != "no loop checks it")
+}
+
+// The stretches and known heights that a report doesn't put in doubt.
+fn beyond_doubt(report: Str, walks: [Walk], known: Known) -> (List<Walk>, Known) {
+  var good_walks = List<Walk>(), good_known = known
+  for i, walk in walks {
+    if not is_in_doubt(report, "stretch {i + 1},") { good_walks.push(walk) }
+  }
+
+  for place in Place.all {
+    if is_in_doubt(report, "the known height of {place.name}") { good_known[Int(place)] = none }
+  }
+
+  (good_walks, good_known)
+}
+
+test "what isn't in doubt, reported alone, shows no loop that misses" (
+  pairs: List<Pair>,
+  known: Known,
+) {
+  walks = walks_between(pairs)
+  (good_walks, good_known) = beyond_doubt(printed(walks, known), walks, known)
+  expect not printed(good_walks, good_known).contains("MISSES")
 }
 
 fn printed_adjustment(walks: [Walk], known: Known, weighting: Weighting) -> Text {
