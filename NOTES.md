@@ -18,6 +18,7 @@
 12. Walking a stretch the other way changes no adjusted height, even one that's halfway.
 13. The file that `adjust --csv` saves has exactly the markers, heights and statuses that are printed.
 14. Whatever fails, I have the whole old CSV file or the whole new one, never a part or a mixture.
+15. The stretches and known heights that aren't in doubt, reported alone, show no loop that misses.
 
 ## Other rules
 - The packed format is the one that c/level_records.h defines, with heights in units of 0.01 mm. It and the default tolerances in README.md are settled.
@@ -25,13 +26,14 @@
 - One setup that's canceled whole is taken as done again, and two in a row end the run, even if both were done again.
 - A height in `report` is the exact sum along one route. No loop's miss is spread over it.
 - A height in `adjust` is that of least squares, rounded once to 0.01 mm. One that's exactly halfway is rounded up, and one that's less than 0.001 mm short of halfway may be.
-- `adjust` leaves out the stretches that Remeasure lists for a missed loop or for repeats that differ, and holds the known heights that it doesn't list. It doesn't test the remaining loops again.
+- `adjust` leaves out the stretches that Remeasure lists for a missed loop or for repeats that differ, and holds the known heights that it doesn't list.
 - A stretch's weight in `adjust` is one over its length, which counts as at least 1 m. With `--by-setups` it's one over its setups, not counting any that's canceled whole.
 - `adjust` refuses a book with no known height. A book whose known heights are all listed under Remeasure isn't refused, and all of its markers are `unknown`.
 - `adjust --csv` takes any FILE that begins with a book's four-byte header for a book, even a damaged one, and exits with 3. So it does if FILE is there but can't be read, since that might be a book.
 - `adjust --csv` saves FILE before it prints. If the printing then fails, the exit code is 3, and FILE is the new one.
 - A height stays `checked` when one error elsewhere explains its missed loops. So two like errors in neighboring loops can put the blame on the stretch between them, and the wrong heights read `checked` until that's remeasured.
-- Only the listed loops are tested. Of three runs of one stretch that read 0, +3.9 and -3.9 mm, where 4 mm is allowed, each of the last two is compared with the first, and all pass.
+- A loop that's drawn without the suspects is listed only if it misses. What it blames gets no range, even if one error would explain it.
+- Until something is in doubt, only the listed loops are tested. Of three runs of one stretch that read 0, +3.9 and -3.9 mm, where 4 mm is allowed, each of the last two is compared with the first, and all pass.
 - Setups are numbered from 1 through the book, including canceled ones. A record's number in a message is its line in `dump`.
 - The median of an even number of repeats is midway between the middle two, rounded toward zero to a whole unit. Nothing else in a measured rise is rounded.
 - A stretch is listed when its repeats disagree, even if the median outvotes the bad one. Canceling that sighting settles it.

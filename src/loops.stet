@@ -101,7 +101,7 @@ fn one_link_per_series(link_count: Size, independent: [Loop]) -> List<Size> {
   first_links.values()
 }
 
-fn measure(network: Network, take steps: List<Step>, tolerance: Tolerance) -> Loop {
+pub fn measure(network: Network, take steps: List<Step>, tolerance: Tolerance) -> Loop {
   // The search that proposes a loop isn't proved, so each one is checked.
   require returns_to_its_start(network, steps), repeats_no_link(steps)
   claim result.is_in(network) and result.is_held_to(tolerance)

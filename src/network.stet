@@ -96,6 +96,33 @@ pub fn Network.of(take stretches: List<Stretch>, known_heights: [KnownHeight]) -
   Network { names: nodes.keys(), links }
 }
 
+// The network of a book that has only the chosen links, which are given in order. Its nodes are
+// numbered afresh, so ties between routes are settled as they would be in that book.
+pub fn Network.only(self, chosen: [Size]) -> Network {
+  claim result.links.size == chosen.size
+  claim every index in chosen {
+    any link in result.links { link.source == @links[index].source }
+  }
+
+  var stretches = List<Stretch>(), known_heights = List<KnownHeight>()
+  for at, index in chosen {
+    invariant stretches.size + known_heights.size == at
+    invariant every done in chosen[..at] {
+      done < @links.size and match @links[done].source {
+        :stretch(stretch) => stretches.has(stretch)
+        :known(known) => known_heights.has(known)
+      }
+    }
+
+    match @links[index].source {
+      :stretch(stretch) => stretches.push(stretch)
+      :known(known) => known_heights.push(known)
+    }
+  }
+
+  Network.of(stretches, known_heights)
+}
+
 // If both ends are new, they're numbered in the order of their names.
 fn end_nodes(edit nodes: Map<Text, Node>, start: Str, end: Str) -> (Node, Node) {
   proved require are_in_order(nodes)

@@ -102,18 +102,20 @@ fn loops_table(survey: Survey) -> Text {
   var rows: List<List<Text>> = [
     ["loop", "length m", "miss mm", "allowed mm", "result", "route [stretch]"],
   ]
-  for index, circuit in survey.loops {
-    rows.push([
-      "{index + 1}",
-      "{DistanceMeters.units(circuit.length)}",
-      signed(Millimeters.units(circuit.miss)),
-      "{Millimeters.units(circuit.allowed)}",
-      if circuit.closes() { "closes" } else { "MISSES" },
-      route_text(survey.network, circuit),
-    ])
-  }
-
+  for circuit in survey.loops { rows.push(loop_row(rows.size, survey.network, circuit)) }
+  for circuit in survey.later_misses { rows.push(loop_row(rows.size, survey.network, circuit)) }
   table_text(rows, [:left, :right, :right, :right])
+}
+
+fn loop_row(number: Int, network: Network, circuit: Loop) -> List<Text> {
+  [
+    "{number}",
+    "{DistanceMeters.units(circuit.length)}",
+    signed(Millimeters.units(circuit.miss)),
+    "{Millimeters.units(circuit.allowed)}",
+    if circuit.closes() { "closes" } else { "MISSES" },
+    route_text(network, circuit),
+  ]
 }
 
 fn route_text(network: Network, circuit: Loop) -> Text {
@@ -199,7 +201,8 @@ fn rank(finding: Finding) -> Int {
   match finding.verdict {
     :explains_misses(_) => 1
     :among_several => 2
-    :cleared | :on_no_loop => if finding.disputes.is_empty() { 4 } else { 3 }
+    :among_the_rest => 3
+    :cleared | :on_no_loop => if finding.disputes.is_empty() { 5 } else { 4 }
   }
 }
 
@@ -225,6 +228,7 @@ fn verdict_text(verdict: Verdict, source: Source) -> Text? {
     :on_no_loop => "no loop checks it"
     :explains_misses(errors) => "its loops would close if {correction_text(errors, source)}"
     :among_several => "it's on a loop that misses, and no single error explains the misses there"
+    :among_the_rest => "it's on a loop that misses without the other suspects"
   }
 }
 

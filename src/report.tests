@@ -4,6 +4,7 @@ import ./fieldwork {
 }
 import ./fixtures { Place, read_book }
 import ./records { Side }
+import ./transcript { HeightMeters }
 
 fn report_of(lines: Str) -> Text {
   render(Survey.of(read_book("day 2026-10-12; {lines}"), survey.Tolerances {
@@ -240,6 +241,7 @@ fn expect_it_listed(work: CarefulSurvey, bad: Misreading, slack: u8) {
   var walks = work.walks()
   if walks.is_empty() { return }
   tolerance = tightest_tolerance(walks, work.known()) + slack
+  loop_count = rows_of(printed(walks, work.known(), tolerance), "Loops").size
 
   index = bad.walk % walks.size
   good = copy walks[index]
@@ -253,7 +255,10 @@ fn expect_it_listed(work: CarefulSurvey, bad: Misreading, slack: u8) {
 
   report = printed(walks, work.known(), tolerance)
   reasons = reasons_for(report, "stretch {index + 1},")
-  misses = report.contains("MISSES")
+  if report.contains("MISSES") { expect is_in_doubt(reasons) }
+
+  // Any further loops were drawn without the suspects, and the small errors may make those miss.
+  misses = rows_of(report, "Loops")[..loop_count].any(row => row[4] == "MISSES")
   if misses {
     expect corrects(reasons, plain_rise(walks[index]) - plain_rise(good))
   }
@@ -494,22 +499,29 @@ test "the least error that any loop at all could show is printed under Remeasure
   }
 }
 
-fn is_in_doubt(report: Str, heading: Str) -> Bool {
-  reasons_for(report, heading).any(reason => reason != "no loop checks it")
-}
+const later_reason = "it's on a loop that misses without the other suspects"
 
-// The stretches and known heights that a report doesn't put in doubt.
-fn beyond_doubt(report: Str, walks: [Walk], known: Known) -> (List<Walk>, Known) {
-  var good_walks = List<Walk>(), good_known = known
+fn is_in_doubt(reasons: [Text]) -> Bool { reasons.any(reason => reason != "no loop checks it") }
+
+// Part of a book. `numbers` has each stretch's number in the whole.
+data Rest { walks: List<Walk> = [], numbers: List<Int> = [], known: Known }
+
+// Leaves out stretches and known heights by the reasons that Remeasure gives for them.
+fn rest_of(report: Str, walks: [Walk], known: Known, is_left_out: fn([Text]) -> Bool) -> Rest {
+  var rest = Rest { known }
   for i, walk in walks {
-    if not is_in_doubt(report, "stretch {i + 1},") { good_walks.push(walk) }
+    if is_left_out(reasons_for(report, "stretch {i + 1},")) { continue }
+    rest.walks.push(walk)
+    rest.numbers.push(i + 1)
   }
 
   for place in Place.all {
-    if is_in_doubt(report, "the known height of {place.name}") { good_known[Int(place)] = none }
+    if is_left_out(reasons_for(report, "the known height of {place.name}")) {
+      rest.known[Int(place)] = none
+    }
   }
 
-  (good_walks, good_known)
+  rest
 }
 
 test "what isn't in doubt, reported alone, shows no loop that misses" (
@@ -517,8 +529,84 @@ test "what isn't in doubt, reported alone, shows no loop that misses" (
   known: Known,
 ) {
   walks = walks_between(pairs)
-  (good_walks, good_known) = beyond_doubt(printed(walks, known), walks, known)
-  expect not printed(good_walks, good_known).contains("MISSES")
+  rest = rest_of(printed(walks, known), walks, known, is_in_doubt)
+  expect not printed(rest.walks, rest.known).contains("MISSES")
+}
+
+// A word of a route in the rest's own report, as the whole book's would have it.
+fn Rest.renumbered(self, word: Str) -> Text {
+  number = word.trim_chars(brackets).to_int() else return word
+  "[{@numbers[number - 1]}]"
+}
+
+test "the later tests add just what a report of the rest alone would blame, and its missed loops" (
+  pairs: List<Pair>,
+  known: Known,
+) {
+  walks = walks_between(pairs)
+  found = Survey.of(book_of(walks, known), survey.Tolerances { loop_miss: 400, repeat_spread: 50 })
+  report = render(found)
+  rest =
+    rest_of(report, walks, known, reasons => is_in_doubt(reasons) and reasons != [later_reason])
+  alone = printed(rest.walks, rest.known)
+
+  missed = rows_of(alone, "Loops").filter(row => row[4] == "MISSES")
+  expect rows_of(report, "Loops")[loops.find(found.network, 400).size..].map(row => copy row[1..])
+    == missed.map(row => row[1..5] + row[5..].map(word => rest.renumbered(word)))
+
+  var entries = ""
+  for i, walk in rest.walks {
+    if is_in_doubt(reasons_for(alone, "stretch {i + 1},")) {
+      entries += "  stretch {rest.numbers[i]}, {walk.from.name} to {walk.to.name} on 2026-10-12\n"
+      entries += "    {later_reason}\n"
+    }
+  }
+
+  for place in Place.all {
+    if is_in_doubt(reasons_for(alone, "the known height of {place.name}")) {
+      entries += "  the known height of {place.name}\n    {later_reason}\n"
+    }
+  }
+
+  (before, some(after)) = report.cut_text(entries) else panic("they're listed together")
+  expect entries.is_empty()
+    or not after.contains("loop that misses") and not after.contains("would")
+  expect not before.contains(later_reason)
+    and report.count(later_reason) == entries.count(later_reason)
+}
+
+// Each stretch is one setup of 500 m, and is written as its ends' letters and its rise in mm.
+fn setups(stretches: Str) -> Text {
+  var text = ""
+  for i, word in stretches.words().list() {
+    rise = HeightMeters.units(100 * units_of(word[2..]))
+    text += "setup; back {2 * i} {word[..1]} {rise} 250; fore {2 * i + 1} {word[1..2]} 0 250;"
+  }
+
+  text
+}
+
+test "the rest is tested as often as it takes" {
+  text = report_of(setups("AB100 BC0 CA0 ".repeat(4)))
+  expect text.count("MISSES") == 4 and text.count(later_reason) == 9
+}
+
+test "repeats that differ are enough to have the rest tested, and are listed after what that blames" {
+  // The last two runs are each within 4 mm of the first, but not of each other.
+  text = report_of(
+    "setup; back 90 A 0 250; fore 91 B -0.001 250; fore 92 B 0.001 250; {setups("AB3 AB-3")}"
+  )
+  expect rows_of(text, "Loops").map(row => row[4]) == ["closes", "closes", "MISSES"]
+  expect section_of(text, "Remeasure") == """
+    Remeasure
+      stretch 2, A to B on 2026-10-12
+        {later_reason}
+      stretch 3, A to B on 2026-10-12
+        {later_reason}
+      stretch 1, A to B on 2026-10-12
+        setup 1: foresights 91 and 92 differ by 2.00 mm
+
+    """
 }
 
 fn printed_adjustment(walks: [Walk], known: Known, weighting: Weighting) -> Text {

@@ -3,7 +3,7 @@ import graph
 import ./book { Book }
 import ./heights { Height, Trust, are_heights_of }
 import ./loops { Loop, Tolerance }
-import ./network { Link, Network, Node }
+import ./network { Link, Network, Node, Step }
 import ./records { Sighting }
 import ./stretches { FlawedSetup, Run }
 import ./suspects { Verdict, is_only_cause }
@@ -22,7 +22,7 @@ pub fn Finding.trust(self) -> Trust {
   match @verdict {
     :cleared => :checked
     :on_no_loop => :unchecked
-    :explains_misses(_) | :among_several => :doubtful
+    :explains_misses(_) | :among_several | :among_the_rest => :doubtful
   }
 }
 
@@ -30,6 +30,7 @@ pub data Survey {
   network: Network,
   findings: List<Finding>,  // One for each link.
   loops: List<Loop>,
+  later_misses: List<Loop>,  // The loops that miss once the suspects are left out.
   heights: Map<Node, Height>,
   loose: List<Run>,
   flawed: List<FlawedSetup>,
@@ -40,6 +41,10 @@ pub fn Survey.of(book: Book, tolerances: Tolerances) -> Survey {
   claim result.findings.size == result.network.links.size
   claim every circuit in result.loops { circuit.is_in(result.network) }
   claim every circuit in result.loops { circuit.is_held_to(tolerances.loop_miss) }
+  claim every circuit in result.later_misses {
+    circuit.is_in(result.network) and circuit.is_held_to(tolerances.loop_miss)
+  }
+
   claim are_heights_of(
     result.heights,
     result.network,
@@ -76,6 +81,16 @@ pub fn Survey.of(book: Book, tolerances: Tolerances) -> Survey {
     }
   }
 
+  // If anything is in doubt, the rest has no loop that misses, as a book of its own.
+  claim if any finding in result.findings { finding.trust() is :doubtful } {
+    every circuit in loops.find(
+      result.network.only(beyond_doubt(result.findings)),
+      tolerances.loop_miss,
+    ) {
+      -circuit.allowed <= circuit.miss <= circuit.allowed
+    }
+  }
+
   // Given a known height, a survey that passes leaves no marker without one.
   claim if not book.known.is_empty() and not result.needs_remeasuring() {
     result.has_every_height()
@@ -85,10 +100,11 @@ pub fn Survey.of(book: Book, tolerances: Tolerances) -> Survey {
   network = Network.of(measured, book.known)
   circuits = loops.find(network, tolerances.loop_miss)
   verdicts = suspects.judge(network.links.size, circuits)
-  findings = List.filled_by(
+  var findings = List.filled_by(
     verdicts.size,
     i => examine(network.links[i], verdicts[i], tolerances.repeat_spread),
   )
+  later_misses = test_the_rest(network, edit findings, tolerances.loop_miss)
   carried = heights.carry(network, findings.map(finding => finding.trust()))
 
   // A crew that gives no known height may only be checking its loops.
@@ -98,7 +114,62 @@ pub fn Survey.of(book: Book, tolerances: Tolerances) -> Survey {
     unanchored_groups(network, carried)
   }
 
-  Survey { network, findings, loops: circuits, heights: carried, loose, flawed, unanchored }
+  Survey {
+    network,
+    findings,
+    loops: circuits,
+    later_misses,
+    heights: carried,
+    loose,
+    flawed,
+    unanchored,
+  }
+}
+
+// A run and its return can share an error, and then the loops blame only one of them. So this tests
+// the links that aren't in doubt as a book of their own, until no loop misses. It puts what's
+// blamed in doubt, and returns the loops that missed.
+fn test_the_rest(network: Network, edit findings: [Finding], tolerance: Tolerance) -> List<Loop> {
+  claim every circuit in result { circuit.is_in(network) and circuit.is_held_to(tolerance) }
+  claim every link, before in old findings {
+    if before.trust() is :doubtful { findings[link] == before }
+  }
+
+  claim if any finding in findings { finding.trust() is :doubtful } {
+    loops.find(network.only(beyond_doubt(findings)), tolerance).all(circuit => circuit.closes())
+  }
+
+  var missed = List<Loop>()
+  loop {
+    rest = beyond_doubt(findings)
+    if rest.size == findings.size { return missed }
+    circuits = loops.find(network.only(rest), tolerance)
+    if circuits.all(circuit => circuit.closes()) { return missed }
+
+    // Every missed loop has a suspect, so there's less to test each time.
+    for i, verdict in suspects.judge(rest.size, circuits) {
+      if verdict.is_blamed() { findings[rest[i]].verdict = :among_the_rest }
+    }
+
+    for circuit in circuits {
+      if circuit.closes() { continue }
+      steps = circuit.steps.map(step => Step { ..step, link: rest[step.link] })
+      missed.push(loops.measure(network, steps, tolerance))
+    }
+  }
+}
+
+// The links that aren't in doubt, in order.
+fn beyond_doubt(findings: [Finding]) -> List<Size> {
+  claim every link in result {
+    link < findings.size and findings[link].trust() is not :doubtful
+  }
+
+  claim every link, finding in findings { finding.trust() is :doubtful or result.has(link) }
+
+  List
+    .filled_by(findings.size, link => Size(link))
+    .filter(link => findings[link].trust() is not :doubtful)
 }
 
 // One for each link.

@@ -1,4 +1,4 @@
-import ./fieldwork { Known, Station, Walk, book_of }
+import ./fieldwork { Known, Pair, Station, Walk, book_of, walks_between }
 import ./fixtures { Place, read_book }
 import ./records { Side }
 import ./transcript { DistanceMeters, HeightMeters }
@@ -130,7 +130,7 @@ fn Survey.without_signs(self) -> List<Text> {
     "{names[node]} {height.units} {height.trust.name} by {height.link} from {names[height.base]}"
   })
 
-  circuits = @loops.map(circuit => {
+  circuits = (@loops + @later_misses).map(circuit => {
     "{circuit.steps.map(step => step.link).sorted()} {circuit.miss.abs()} of {circuit.allowed}"
   })
 
@@ -156,6 +156,19 @@ test "reversing any of the stretches changes only their signs" (
   known: Known,
 ) {
   expect_only_signs_change(walks, known, usual)
+}
+
+test "so it does when runs share errors, and the rest has to be tested" (
+  pairs: List<Pair>,
+  is_turned: [Bool; 16],
+  known: Known,
+) {
+  walks = walks_between(pairs)
+  expect_only_signs_change(
+    List.filled_by(walks.size, i => (walks[i], is_turned[i % 16])),
+    known,
+    usual,
+  )
 }
 
 fn walk(from: Place, to: Place, rise: i32, setup_count: Size = 1) -> Walk {

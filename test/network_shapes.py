@@ -13,18 +13,22 @@ SECONDS_ALLOWED = 20
 rng = random.Random(8848)
 
 
-def check(shape, stretches, known=(0,), unanchored=0):
-    """Surveys level ground. Each stretch is two markers' numbers, and takes one setup."""
+def check(shape, stretches, known=(0,), unanchored=0, bad=()):
+    """Surveys level ground. Each stretch is two markers' numbers, and takes one setup.
+
+    The stretches whose indexes are in `bad` read 10 m too high.
+    """
     lines = ["day 2026-10-12"] + [f"known M{marker} 2860" for marker in known]
     for i, (start, end) in enumerate(stretches):
-        lines += ["setup", f"back {2 * i} M{start} 1 20", f"fore {2 * i + 1} M{end} 1 20"]
+        lines += ["setup", f"back {2 * i} M{start} {11 if i in bad else 1} 20", f"fore {2 * i + 1} M{end} 1 20"]
     Path("text").write_text("\n".join(lines))
 
     program = os.environ["PROGRAM"]
     subprocess.run([program, "pack", "text", "--out", shape], check=True)
     report = subprocess.run([program, "report", shape], stdout=subprocess.PIPE, timeout=SECONDS_ALLOWED)
-    assert report.returncode == (1 if unanchored else 0), shape
+    assert report.returncode == (1 if unanchored or bad else 0), shape
     assert report.stdout.count(b"and those joined to it") == unanchored, shape
+    return report.stdout
 
 
 def shuffled(items):
@@ -49,6 +53,11 @@ shapes = {
 for shape, stretches in shapes.items():
     check(shape, stretches)
     check(f"shuffled-{shape}", shuffled(stretches))
+    check(f"blundered-{shape}", stretches, bad=[len(stretches) // 2])
+
+# Each test of the rest uncovers just one more triangle, so this grows with the square too.
+triangles = check("triangles", [(0, 1), (1, 2), (2, 0)] * 1000, bad=range(0, 3000, 3))
+assert triangles.count(b"MISSES") == 1000
 
 # Every known marker is a neighbor of the datum.
 check("benchmarks", line, known=shuffled(range(0, SIZE + 1, 2)))
