@@ -699,6 +699,19 @@ test "the heights never replace a book, be it their own, another or a damaged on
   })
 }
 
+test "nor do they replace the field notes, or a book whose first byte is damaged" with scenarios {
+  with_tool(() => {
+    pack_book(triangle)
+    write_file("hurt.lvb", "XVB1K\u{1a}\u{4}\u{c}\u{11}\u{5}LUKLA\u{1a}%Mu")
+    name = each("text", "hurt.lvb")
+    before = read_file_bytes(name)
+    result = run_command("adjust book --csv {name}")
+    expect read_file_bytes(name) == before
+    expect result
+      == save_failure("{name}: this isn't a file of saved heights, so it isn't replaced")
+  })
+}
+
 test "the other commands don't take --csv" with scenarios {
   with_tool(() => {
     pack_book(ridge)
