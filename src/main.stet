@@ -143,8 +143,13 @@ fn save_unless_book(file: cli.File, text: Str) {
 
   // An update looks again if the file changes meanwhile, and takes turns with `pack`.
   io.update(file.path(), contents => {
-    // Any file but a book is replaced, by just the text.
-    claim fails == (contents is some(bytes) and bytes.starts_with("LVB1"))
+    // A file is replaced just if it's empty or headed as saved heights are, and a book never is.
+    claim succeeds
+      == (contents is not some(bytes)
+        or bytes.is_empty()
+        or bytes.starts_with("marker,height_m,status")
+        or bytes.starts_with("\u{feff}marker,height_m,status"))
+    claim if contents is some(bytes) and bytes.starts_with("LVB1") { fails }
     claim if succeeds { result == text.bytes }
 
     if contents is some(bytes) and bytes.starts_with(packed.header) {
