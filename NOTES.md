@@ -1,7 +1,7 @@
 # Notes
 
 ## Open questions
-- `adjust --csv FILE` is to replace FILE without asking, but rule 7 says that a book is never overwritten. Rule 7 wins, so a FILE that's a book is refused. Should a book's text, as `pack` reads it, be protected too? For now it's replaced like any other file.
+- Should `adjust --csv` spare saved heights to which I've added columns or rows? They still begin with `marker,height_m,status`, so for now they're replaced.
 
 ## Rules that must always hold
 1. A measured height difference is the exact sum of its setups, in whole instrument units.
@@ -19,6 +19,7 @@
 13. The file that `adjust --csv` saves has exactly the markers, heights and statuses that are printed.
 14. Whatever fails, I have the whole old CSV file or the whole new one, never a part or a mixture.
 15. The stretches and known heights that aren't in doubt, reported alone, show no loop that misses.
+16. `--csv` never changes a file that's neither empty nor headed as saved heights are.
 
 ## Other rules
 - The packed format is the one that c/level_records.h defines, with heights in units of 0.01 mm. It and the default tolerances in README.md are settled.
@@ -29,7 +30,7 @@
 - `adjust` leaves out the stretches that Remeasure lists for a missed loop or for repeats that differ, and holds the known heights that it doesn't list.
 - A stretch's weight in `adjust` is one over its length, which counts as at least 1 m. With `--by-setups` it's one over its setups, not counting any that's canceled whole.
 - `adjust` refuses a book with no known height. A book whose known heights are all listed under Remeasure isn't refused, and all of its markers are `unknown`.
-- `adjust --csv` takes any FILE that begins with a book's four-byte header for a book, even a damaged one, and exits with 3. So it does if FILE is there but can't be read, since that might be a book.
+- `adjust --csv` refuses a FILE that has only a byte-order mark or a blank line, since that isn't empty. It also refuses one that's there but can't be read.
 - `adjust --csv` saves FILE before it prints. If the printing then fails, the exit code is 3, and FILE is the new one.
 - A height stays `checked` when one error elsewhere explains its missed loops. So two like errors in neighboring loops can put the blame on the stretch between them, and the wrong heights read `checked` until that's remeasured.
 - A loop that's drawn without the suspects is listed only if it misses. What it blames gets no range, even if one error would explain it.

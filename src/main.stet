@@ -34,7 +34,7 @@ fn ReportOptions.tolerances(self) -> Tolerances {
 
 data AdjustOptions {
   by_setups: Bool,  // weigh a stretch by its setups and not its length, for steep ground
-  csv: cli.File?,   // also save the heights in FILE, replacing it unless it's a book
+  csv: cli.File?,   // also save the heights in FILE, replacing only saved heights or an empty file
 }
 
 fn AdjustOptions.weighting(self) -> Weighting {
@@ -111,14 +111,14 @@ fn adjust(file: cli.File, options: ReportOptions, adjust_options: AdjustOptions)
   claim before print(_) { Packed.decode returned _ }
 
   // Nothing is saved unless it's asked for, and the book was accepted and has a known height.
-  claim before save_unless_book(saved, _) {
+  claim before save_heights(saved, _) {
     adjust_options.csv == saved
       and Packed.decode returned _
       and any Book.of(_) returned read { not read.known.is_empty() }
   }
 
   // If a file is asked for, nothing is printed until it has been saved.
-  claim before print(_) { adjust_options.csv is none or save_unless_book returned _ }
+  claim before print(_) { adjust_options.csv is none or save_heights returned _ }
 
   book = read_book(file)
   if book.known.is_empty() { fail bad_input(file, "there's no known height to adjust to") }
@@ -128,15 +128,20 @@ fn adjust(file: cli.File, options: ReportOptions, adjust_options: AdjustOptions)
 
   // This comes first, so that nothing is printed if it fails.
   if adjust_options.csv is some(csv) {
-    save_unless_book(csv, report.render_csv(survey.network, adjusted))
+    save_heights(csv, report.render_csv(survey.network, adjusted))
   }
 
   print(report.render_adjusted(survey, adjusted))
   exit_for(survey)
 }
 
-// A damaged book counts too, since `dump` can still recover its records.
-fn save_unless_book(file: cli.File, text: Str) {
+// A spreadsheet may have added a byte-order mark.
+fn is_replaceable(contents: [u8]) -> Bool {
+  contents.is_empty()
+    or (contents.strip_prefix("\u{feff}") else contents).starts_with(report.csv_heading)
+}
+
+fn save_heights(file: cli.File, text: Str) {
   claim never uses files except [io.update]
   claim io.update.calls.size <= 1
   claim if succeeds { io.update returned _ }
@@ -152,11 +157,14 @@ fn save_unless_book(file: cli.File, text: Str) {
     claim if contents is some(bytes) and bytes.starts_with("LVB1") { fails }
     claim if succeeds { result == text.bytes }
 
-    if contents is some(bytes) and bytes.starts_with(packed.header) {
-      fail Failure {
-        exit: :write_failed,
-        message: "{file}: this is a level book, so it isn't replaced",
+    if contents is some(bytes) and not is_replaceable(bytes) {
+      reason = if bytes.starts_with(packed.header) {
+        "this is a level book"
+      } else {
+        "this isn't a file of saved heights"
       }
+
+      fail Failure { exit: :write_failed, message: "{file}: {reason}, so it isn't replaced" }
     }
 
     copy text.bytes
@@ -194,10 +202,10 @@ fn pack(file: cli.File, options: PackOptions) -> Exit {
 }
 
 fn run(command: Command) -> Exit {
-  // No book is overwritten, since one way to change a file refuses a taken name, and the other a
-  // book.
-  claim never uses files except [files.read, io.save_new, save_unless_book]
-  claim never uses save_unless_book except [adjust]
+  // No book is overwritten, since one way to change a file refuses a taken name, and the other
+  // replaces only saved heights.
+  claim never uses files except [files.read, io.save_new, save_heights]
+  claim never uses save_heights except [adjust]
 
   match command {
     :report(file, options) => print_report(file, options)

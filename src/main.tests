@@ -532,6 +532,8 @@ const old_csv = """
 
   """
 
+const spreadsheet_csv = "\u{feff}marker,height_m,status\r\nOLD1,1.00000,adjusted\r\n"
+
 test "adjust saves the heights that it prints, by length or by setups" with scenarios {
   with_tool(() => {
     pack_book(ridge)
@@ -599,7 +601,7 @@ test "the old file is replaced, even when there's something to remeasure" with s
       fore 8 WELL 1.10000 25.00
       """)
 
-    write_file("heights.csv", each(old_csv, "", "LVB"))
+    write_file("heights.csv", each(old_csv, "", "marker,height_m,status", spreadsheet_csv))
     stdout = """
       Adjusted heights
         marker  height m  status
@@ -709,6 +711,26 @@ test "nor do they replace the field notes, or a book whose first byte is damaged
     expect read_file_bytes(name) == before
     expect result
       == save_failure("{name}: this isn't a file of saved heights, so it isn't replaced")
+  })
+}
+
+test "nor a file that's only nearly empty, or nearly headed as saved heights are" with scenarios {
+  with_tool(() => {
+    pack_book(ridge)
+    near_misses = [
+      "LVB",
+      "\n",
+      "\u{feff}",
+      "marker,height_m,statu",
+      "\n{old_csv}",
+      "\u{feff}{spreadsheet_csv}",
+      old_csv.upper_ascii(),
+    ]
+    contents = each(near_misses)
+    write_file("heights.csv", contents)
+    expect run_command("adjust book --csv heights.csv")
+      == save_failure("heights.csv: this isn't a file of saved heights, so it isn't replaced")
+    expect read_file("heights.csv") == contents
   })
 }
 

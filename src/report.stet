@@ -33,10 +33,12 @@ pub fn render_adjusted(survey: Survey, adjustment: Adjustment) -> Text {
   sections.join("\n")
 }
 
+pub const csv_heading = "marker,height_m,status"
+
 // No cell needs quotes, since a name has no comma, quote or space.
 pub fn render_csv(network: Network, adjustment: Adjustment) -> Text {
   rows = adjusted_height_rows(network, adjustment, no_height: "")
-  "marker,height_m,status\n" + rows.map(row => row.join(",") + "\n").join("")
+  "{csv_heading}\n" + rows.map(row => row.join(",") + "\n").join("")
 }
 
 fn section(title: Str, body: Str) -> Text {

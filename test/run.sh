@@ -32,13 +32,13 @@ diff "$sample/khumbu.report" out
 expect_exit 1 "$PROGRAM" adjust khumbu.lvb
 diff "$sample/khumbu.adjusted" out
 
-echo old > heights.csv
+echo marker,height_m,status > heights.csv
 expect_exit 1 "$PROGRAM" adjust khumbu.lvb --csv heights.csv
 diff "$sample/khumbu.adjusted" out
 diff "$sample/khumbu.csv" heights.csv
 
 # A link to the file stays a link.
-echo old > heights.csv
+echo marker,height_m,status > heights.csv
 ln -s heights.csv office.csv
 expect_exit 1 "$PROGRAM" adjust khumbu.lvb --csv office.csv
 test -L office.csv
