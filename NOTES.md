@@ -20,6 +20,7 @@
 14. Whatever fails, I have the whole old CSV file or the whole new one, never a part or a mixture.
 15. The stretches and known heights that aren't in doubt, reported alone, show no loop that misses.
 16. `--csv` never changes a file that's neither empty nor headed as saved heights are.
+17. Reversing a stretch changes neither what's in doubt nor which lines are listed.
 
 ## Other rules
 - The packed format is the one that c/level_records.h defines, with heights in units of 0.01 mm. It and the default tolerances in README.md are settled.
@@ -34,7 +35,8 @@
 - `adjust --csv` saves FILE before it prints. If the printing then fails, the exit code is 3, and FILE is the new one.
 - A height stays `checked` when one error elsewhere explains its missed loops. So two like errors in neighboring loops can put the blame on the stretch between them, and the wrong heights read `checked` until that's remeasured.
 - A loop that's drawn without the suspects is listed only if it misses. What it blames gets no range, even if one error would explain it.
-- Until something is in doubt, only the listed loops are tested. Of three runs of one stretch that read 0, +3.9 and -3.9 mm, where 4 mm is allowed, each of the last two is compared with the first, and all pass.
+- Until something is in doubt, only the listed loops and the lines are tested. Of three runs of one stretch that read 0, +3.9 and -3.9 mm, where 4 mm is allowed, each of the last two is compared with the first, and all pass.
+- A stretch from a marker back to itself ends a line there. A run that isn't used ends none, since it isn't a stretch.
 - Setups are numbered from 1 through the book, including canceled ones. A record's number in a message is its line in `dump`.
 - The median of an even number of repeats is midway between the middle two, rounded toward zero to a whole unit. Nothing else in a measured rise is rounded.
 - A stretch is listed when its repeats disagree, even if the median outvotes the bad one. Canceling that sighting settles it.

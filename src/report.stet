@@ -1,6 +1,7 @@
 // Lays out a survey for people to read.
 import unicode
 import ./adjustment { Adjustment, Fit }
+import ./lines { Line }
 import ./loops { Loop }
 import ./network { Network, Source, datum }
 import ./stretches { FlawedSetup, Run }
@@ -184,6 +185,7 @@ fn remeasure_list(survey: Survey) -> Text {
 
   for run in survey.loose { text += loose_entry(run) }
   for setup in survey.flawed { text += flawed_entry(setup) }
+  for line in survey.missed_lines { text += line_entry(line) }
   for link in survey.unanchored { text += unanchored_entry(link) }
   text
 }
@@ -283,6 +285,14 @@ fn flawed_entry(setup: FlawedSetup) -> Text {
   }
 
   entry("setup {setup.number} on {setup.day} (not used)", [reason])
+}
+
+fn line_entry(line: Line) -> Text {
+  miss = Millimeters.units(line.circuit.miss.abs())
+  allowed = Millimeters.units(line.circuit.allowed)
+  entry("stretch {line.first_link + 1} and the rest of its line", [
+    "out and back it misses by {miss} mm, where {allowed} mm is allowed",
+  ])
 }
 
 fn unanchored_entry(link: Size) -> Text {

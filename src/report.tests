@@ -765,6 +765,47 @@ test "Remeasure lists just the lines that miss, before any groups with no known 
   expect found.needs_remeasuring() == not report.ends_with("Remeasure\n  none\n")
 }
 
+// Each Remeasure entry for a line, as its number and its miss.
+fn listed_lines(text: Str) -> Text {
+  rows = section_of(report_of(text), "Remeasure").lines().map(line => line.words().list())
+  var found = List<Text>()
+  for i, row in rows {
+    if row.last() == "line" { found.push("{row[1]}: {rows[i + 1][6]}") }
+  }
+
+  found.join(", ")
+}
+
+const four_sections = "AB0 BC0 CD0 DE0 ED4 DC4 CB4 BA4"
+
+test listed_lines {
+  setups(four_sections)                     => "1: 16.00"
+  "known C 0; {setups(four_sections)}"      => "1: 16.00"
+  setups("{four_sections} CX0")             => "1: 8.00, 3: 8.00"
+  setups("{four_sections} CC0")             => "1: 8.00, 3: 8.00"
+  setups("{four_sections} BC0")             => "3: 8.00"
+  setups("{four_sections} CC50")            => "1: 16.00"
+  setups("{four_sections} BC50")            => "1: 16.00"
+  setups("{four_sections} EA0 AE4")         => "1: 20.00"
+  setups("{four_sections} EA0 AE4 CX0")     => "1: 20.00"
+  setups("AB0 BA4 CB4 BC0")                 => ""
+  setups("AB0 BC0 CD0 DE0 ED2 DC2 CB2 BA2") => ""
+}
+
+test "a line is listed after the setups that aren't used" {
+  text = report_of("known Z 0; {setups(four_sections)} setup; back 99 A 1 9")
+  expect section_of(text, "Remeasure") == """
+    Remeasure
+      setup 9 on 2026-10-12 (not used)
+        it has no foresight
+      stretch 1 and the rest of its line
+        out and back it misses by 16.00 mm, where 8.00 mm is allowed
+      stretch 1 and those joined to it
+        no route to a known height
+
+    """
+}
+
 test "reversing stretches changes neither what's in doubt nor which lines are listed" (
   valley: Valley,
   is_turned: [Bool; 8],

@@ -2,6 +2,7 @@
 import graph
 import ./book { Book }
 import ./heights { Height, Trust, are_heights_of }
+import ./lines { Line }
 import ./loops { Loop, Tolerance }
 import ./network { Link, Network, Node, Step }
 import ./records { Sighting }
@@ -34,6 +35,7 @@ pub data Survey {
   heights: Map<Node, Height>,
   loose: List<Run>,
   flawed: List<FlawedSetup>,
+  missed_lines: List<Line>,
   unanchored: List<Size>,  // The first link of each group that has no route to a known height.
 }
 
@@ -50,6 +52,12 @@ pub fn Survey.of(book: Book, tolerances: Tolerances) -> Survey {
     result.network,
     result.findings.map(finding => finding.trust()),
   )
+
+  claim every line in result.missed_lines {
+    line.circuit.is_in(result.network)
+      and line.circuit.is_held_to(tolerances.loop_miss)
+      and not line.circuit.closes()
+  }
 
   // The network has nothing that isn't in the book, and all of its known heights.
   claim every link in result.network.links {
@@ -106,6 +114,7 @@ pub fn Survey.of(book: Book, tolerances: Tolerances) -> Survey {
   )
   later_misses = test_the_rest(network, edit findings, tolerances.loop_miss)
   carried = heights.carry(network, findings.map(finding => finding.trust()))
+  missed_lines = lines.missed(network, beyond_doubt(findings), tolerances.loop_miss)
 
   // A crew that gives no known height may only be checking its loops.
   unanchored = if book.known.is_empty() {
@@ -122,6 +131,7 @@ pub fn Survey.of(book: Book, tolerances: Tolerances) -> Survey {
     heights: carried,
     loose,
     flawed,
+    missed_lines,
     unanchored,
   }
 }
@@ -179,6 +189,7 @@ pub fn Survey.needs_remeasuring(self) -> Bool {
   @findings.any(finding => finding.trust() is not :checked)
     or not @loose.is_empty()
     or not @flawed.is_empty()
+    or not @missed_lines.is_empty()
     or not @unanchored.is_empty()
 }
 

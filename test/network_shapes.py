@@ -13,14 +13,14 @@ SECONDS_ALLOWED = 20
 rng = random.Random(8848)
 
 
-def check(shape, stretches, known=(0,), unanchored=0, bad=()):
+def check(shape, stretches, known=(0,), unanchored=0, bad=(), error=10):
     """Surveys level ground. Each stretch is two markers' numbers, and takes one setup.
 
-    The stretches whose indexes are in `bad` read 10 m too high.
+    The stretches whose indexes are in `bad` read `error` meters too high.
     """
     lines = ["day 2026-10-12"] + [f"known M{marker} 2860" for marker in known]
     for i, (start, end) in enumerate(stretches):
-        lines += ["setup", f"back {2 * i} M{start} {11 if i in bad else 1} 20", f"fore {2 * i + 1} M{end} 1 20"]
+        lines += ["setup", f"back {2 * i} M{start} {1 + error if i in bad else 1:.5f} 20", f"fore {2 * i + 1} M{end} 1 20"]
     Path("text").write_text("\n".join(lines))
 
     program = os.environ["PROGRAM"]
@@ -58,6 +58,11 @@ for shape, stretches in shapes.items():
 # Each test of the rest uncovers just one more triangle, so this grows with the square too.
 triangles = check("triangles", [(0, 1), (1, 2), (2, 0)] * 1000, bad=range(0, 3000, 3))
 assert triangles.count(b"MISSES") == 1000
+
+# Each section closes, and the whole line doesn't.
+for shape, out in {"line": line, "ring": ring}.items():
+    drifted = check(f"drifting-{shape}", out + shuffled(out), bad=range(len(out), 2 * len(out)), error=0.001)
+    assert drifted.count(b"rest of its line") == 1 and b"misses by %d.00 mm" % len(out) in drifted
 
 # Every known marker is a neighbor of the datum.
 check("benchmarks", line, known=shuffled(range(0, SIZE + 1, 2)))
