@@ -1048,3 +1048,13 @@ test "a line that drifts is still adjusted, and is held to the loop tolerance" w
     expect lenient.exit_code == 0 and lenient.stdout == reported
   })
 }
+
+fn unreached(name: Str) -> Text { "levelbook: no stretch reaches the known height of {name}\n" }
+
+test "a misspelled known height gets a warning, even if the survey passes" with scenarios {
+  with_tool(() => {
+    pack_book(drifting_line)
+    expect run_command("adjust book --csv heights.csv").stderr == unreached("m4")
+    expect run_command("report book --loop-tolerance 6").stderr == unreached("m4")
+  })
+}
