@@ -3,6 +3,7 @@ import server/scenarios {
   CommandResult, check_all_or_nothing, check_concurrent, read_file, read_file_bytes, run_command,
   write_file,
 }
+import ./fixtures { Place }
 import ./records { Record }
 
 const one_setup =
@@ -1056,5 +1057,39 @@ test "a misspelled known height gets a warning, even if the survey passes" with 
     pack_book(drifting_line)
     expect run_command("adjust book --csv heights.csv").stderr == unreached("m4")
     expect run_command("report book --loop-tolerance 6").stderr == unreached("m4")
+  })
+}
+
+// One setup. It's a stretch only if it's `whole`.
+data Hop { from: Place, to: Place, rise: i8, kind: HopKind }
+type HopKind = whole | canceled | to_temporary
+type Hops = List<Hop> where it.size <= 4
+
+test "the tables come with a warning of each known height that no stretch reaches, in their order" (
+  known: List<Place>,
+  hops: Hops,
+  is_adjusted: Bool,
+) with scenarios {
+  var text = "day 2026-10-12\n" + known.map(place => "known {place.name} 0\n").join("")
+  for i, hop in hops {
+    mark = if hop.kind is :to_temporary { "~" } else { "" }
+    text += "setup\nback {2 * i} {hop.from.name} {hop.rise} 9\nfore {2 * i + 1} {mark}{hop.to.name} 0 9\n"
+    if hop.kind is :canceled { text += "cancel {2 * i}\ncancel {2 * i + 1}\n" }
+  }
+
+  lonely = known
+    .filter(
+      place => not hops.any(hop => hop.kind is :whole and (hop.from == place or hop.to == place))
+    )
+    .map(place => place.name)
+
+  with_tool(() => {
+    pack_book(text)
+    result =
+      run_command(if is_adjusted and not known.is_empty() { "adjust book" } else { "report book" })
+    markers = result.stdout.cut_text("\n\n").0.lines().filter_map(row => row.words().first())
+    expect lonely.all(name => markers.has(name))
+    expect result.stderr == markers.filter(name => lonely.has(name)).map(unreached).join("")
+    expect result.exit_code == Int(not result.stdout.ends_with("Remeasure\n  none\n"))
   })
 }
