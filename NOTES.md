@@ -48,6 +48,7 @@
 - In `report`, a height's route has the fewest doubtful stretches or known heights, and then the fewest setups. So a known height that the loops single out as wrong gives way to a leveled one.
 - Of routes that are equally good, for a loop or a height, the choice never depends on which way a stretch was walked.
 - Stretches with no route to a known height keep their own entries under Remeasure, beside their group's. Groups come lowest number first, and a known height that no stretch reaches gets no entry.
+- The warnings of known heights that no stretch reaches come just before the tables, so they're given even if the printing then fails. A stretch in doubt still reaches its markers, and a run that isn't used reaches none.
 - `report` and `adjust` refuse a book that has a setup before any day, a sighting with no setup since the last day record, a reused sighting number, a cancellation of no earlier sighting, or two different known heights for a marker. `pack` and `dump` don't, so that such a book can be mended.
 - Canceling twice and repeating a day record between setups are harmless, and days needn't be in order.
 - `pack` refuses a text whose lines are parted by anything but LF or CR LF, such as a lone CR.

@@ -7,6 +7,7 @@ import io
 import system
 import ./adjustment { Adjustment, Weighting }
 import ./book { Book }
+import ./network { Network }
 import ./packed { Damage, Packed }
 import ./report { Millimeters }
 import ./survey { Survey, Tolerances }
@@ -92,6 +93,15 @@ fn print(text: Str) {
   }
 }
 
+// The warnings come first, so that they aren't lost if the reader stops early, as `head` does.
+fn print_tables(network: Network, tables: Str) {
+  for node in network.unreached_markers() {
+    io.print_error("levelbook: no stretch reaches the known height of {network.names[node]}")
+  }
+
+  print(tables)
+}
+
 fn print_report(file: cli.File, options: ReportOptions) -> Exit {
   // Nothing is printed unless the C module accepted the whole book.
   claim before print(_) { Packed.decode returned _ }
@@ -102,7 +112,7 @@ fn print_report(file: cli.File, options: ReportOptions) -> Exit {
   }
 
   survey = Survey.of(read_book(file), options.tolerances())
-  print(report.render(survey))
+  print_tables(survey.network, report.render(survey))
   exit_for(survey)
 }
 
@@ -131,7 +141,7 @@ fn adjust(file: cli.File, options: ReportOptions, adjust_options: AdjustOptions)
     save_heights(csv, report.render_csv(survey.network, adjusted))
   }
 
-  print(report.render_adjusted(survey, adjusted))
+  print_tables(survey.network, report.render_adjusted(survey, adjusted))
   exit_for(survey)
 }
 

@@ -242,7 +242,8 @@ test "a survey whose known height is misspelled doesn't pass" with scenarios {
           no route to a known height
 
       """
-    expect run_command("report book") == CommandResult { exit_code: 1, stdout }
+    expect run_command("report book")
+      == CommandResult { exit_code: 1, stdout, stderr: unreached("LUKAL") }
   })
 }
 
@@ -446,7 +447,8 @@ test "adjust doesn't hold a known height that Remeasure lists" with scenarios {
           its loops would close if it were 28.74 to 30.86 mm lower
 
       """
-    expect run_command("adjust book") == CommandResult { exit_code: 1, stdout: usual }
+    expect run_command("adjust book")
+      == CommandResult { exit_code: 1, stdout: usual, stderr: unreached("FAR") }
 
     lenient = """
       Adjusted heights
@@ -472,7 +474,8 @@ test "adjust doesn't hold a known height that Remeasure lists" with scenarios {
         none
 
       """
-    expect run_command("adjust book --loop-tolerance 200") == CommandResult { stdout: lenient }
+    expect run_command("adjust book --loop-tolerance 200")
+      == CommandResult { stdout: lenient, stderr: unreached("FAR") }
   })
 }
 
@@ -1057,6 +1060,15 @@ test "a misspelled known height gets a warning, even if the survey passes" with 
     pack_book(drifting_line)
     expect run_command("adjust book --csv heights.csv").stderr == unreached("m4")
     expect run_command("report book --loop-tolerance 6").stderr == unreached("m4")
+  })
+}
+
+test "there's no warning without the tables" with scenarios {
+  with_tool(() => {
+    pack_book(drifting_line)
+    expect run_command("dump book").stderr == ""
+    expect run_command("adjust book --csv book")
+      == save_failure("book: this is a level book, so it isn't replaced")
   })
 }
 

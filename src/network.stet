@@ -155,6 +155,19 @@ pub fn Network.markers(self) -> List<Node> {
   nodes.keys().filter(node => node != datum)
 }
 
+// The known markers that no stretch reaches. They're in the order that `markers` has them, since
+// only their known heights name them.
+pub fn Network.unreached_markers(self) -> List<Node> {
+  var is_reached = List.filled(@names.size, false)
+  for link in @links {
+    if link.source is :known(_) { continue }
+    is_reached[link.from] = true
+    is_reached[link.to] = true
+  }
+
+  @links.map(link => link.from).filter(node => not is_reached[node])
+}
+
 // A link, by its index, walked one way or the other.
 pub data Step { link: Size, is_reversed: Bool = false }
 

@@ -60,6 +60,15 @@ for name in symbolic.csv hard.csv pipe.csv; do
 done
 cmp before.lvb khumbu.lvb
 
+# A warning that can't be written changes nothing else.
+printf 'known BM-7/A 10\n' > far
+expect_exit 0 "$PROGRAM" pack far --out far.lvb
+expect_exit 0 "$PROGRAM" report far.lvb
+test "$(cat err)" = 'levelbook: no stretch reaches the known height of BM-7/A'
+mv out warned
+expect_exit 0 sh -c '"$PROGRAM" report far.lvb 2> /dev/full'
+diff warned out
+
 expect_exit 2 "$PROGRAM" dump missing
 expect_text err 'no such file or folder'
 
