@@ -87,8 +87,12 @@ fn read_book(file: cli.File) -> Book {
   }
 }
 
+// The runtime stops a program that has lost 64 MB of output. Writing in pieces notices the loss
+// long before that.
+const piece_bytes = 65_536
+
 fn print(text: Str) {
-  io.with_stdout(add => add(text)) catch e {
+  io.with_stdout(add => for piece in text.bytes.chunks(piece_bytes) { add(piece) }) catch e {
     fail Failure { exit: :write_failed, message: "the output is incomplete: {e}" }
   }
 }
