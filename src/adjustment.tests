@@ -1,20 +1,18 @@
 import ./exact { Equation, best_fit }
-import ./fieldwork { Known, Station, Walk, book_of }
-import ./fixtures { Place }
+import ./fieldwork { Known, Walk, book_of, simple_walk }
+import ./fixtures { Place, places_reached }
 import ./stretches
 
-// A stretch, with the trust that a survey gave it. Its first setup has all of its rise.
+// A stretch, with the trust that a survey gave it.
 data Trip { from: Place, to: Place, rise: i32, setups: Setups, distance: u16, trust: Trust }
 type Setups = Int where 1 <= it <= 3
 
 // Each place's known height, if it has one, with the trust that a survey gave that.
 type Benchmarks = [(i32, Trust)?; 5]
 
-fn Trip.walk(self) -> Walk {
-  level = Station { back: [0], fore: [0], distance: @distance }
-  stations = [Station { ..level, back: [@rise] }] + List.filled(@setups - 1, level)
-  Walk { from: @from, to: @to, stations }
-}
+fn Trip.walk(self) -> Walk { simple_walk(@from, @to, @rise, @setups, @distance) }
+
+fn Trip.ends(self) -> (Place, Place) { (@from, @to) }
 
 // In setups or centimeters.
 fn Trip.divisor(self, weighting: Weighting) -> Int {
@@ -53,18 +51,6 @@ fn heights_from(
 
 fn walks_of(trips: [Trip]) -> List<(Walk, Trust)> { trips.map(trip => (trip.walk(), trip.trust)) }
 
-// The places that have a route to a held one.
-fn reached(trips: [Trip], held: Map<Place, Int>) -> Set<Place> {
-  var places = Set.of(held.keys())
-  for _ in Place.all {
-    for trip in trips {
-      if places.has(trip.from) or places.has(trip.to) { places.extend([trip.from, trip.to]) }
-    }
-  }
-
-  places
-}
-
 // A plain version of the ticket's rules.
 fn expect_as_specified(trips: [Trip], benchmarks: Benchmarks, weighting: Weighting) {
   var held = Map<Place, Int>()
@@ -73,7 +59,7 @@ fn expect_as_specified(trips: [Trip], benchmarks: Benchmarks, weighting: Weighti
   }
 
   good = trips.filter(trip => trip.trust is not :doubtful)
-  with_height = reached(good, held)
+  with_height = places_reached(held.keys(), good.map(trip => trip.ends()))
   used = good.filter(trip => with_height.has(trip.from))
   free = with_height.keys().filter(place => not held.has(place))
   exact = best_fit(free.size, used.map(trip => Equation {
@@ -89,7 +75,7 @@ fn expect_as_specified(trips: [Trip], benchmarks: Benchmarks, weighting: Weighti
     if free.find(place) is some(i) {
       could_be_lost = List
         .filled_by(used.size, lost => used[..lost] + used[lost + 1..])
-        .any(rest => not reached(rest, held).has(place))
+        .any(rest => not places_reached(held.keys(), rest.map(trip => trip.ends())).has(place))
       expect found is some(height) and exact[i].rounds_to(height.units)
       expect found?.status == if could_be_lost { Status.unchecked } else { Status.adjusted }
     } else {

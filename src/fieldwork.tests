@@ -12,6 +12,19 @@ pub type Readings = List<i32> where 1 <= it.size <= 4
 pub data Walk { from: Place, to: Place, stations: Stations }
 pub type Stations = List<Station> where 1 <= it.size <= 4
 
+// Its first setup has all of its rise, and each sight is `distance` centimeters long.
+pub fn simple_walk(
+  from: Place,
+  to: Place,
+  rise: i32,
+  setup_count: Size = 1,
+  distance: u16 = 2000,
+) -> Walk {
+  level = Station { back: [0], fore: [0], distance }
+  stations = [Station { ..level, back: [rise] }] + List.filled(setup_count - 1, level)
+  Walk { from, to, stations }
+}
+
 // The same sightings, as they'd have been made from the other end.
 pub fn Walk.reversed(self) -> Walk {
   stations = @stations.reversed().map(station => Station {

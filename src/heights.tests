@@ -1,4 +1,4 @@
-import ./fixtures { Place, measure_exactly, network_of }
+import ./fixtures { Place, measure_exactly, network_of, places_reached }
 import ./transcript { HeightMeters }
 
 // A triangle that misses by 20, a spur from it, and a known height.
@@ -34,14 +34,7 @@ test "a perfect survey gives true heights, for just the markers that it reaches"
     "known a {HeightMeters.units(ground[0])}",
   )
   heights = carry(survey, walks.map(walk => walk.1) + [:checked])
-
-  var reached = Set.of([Place.a])
-  for _ in Place.all {
-    for ((from, to), _) in walks {
-      if reached.has(from) or reached.has(to) { reached.extend([from, to]) }
-    }
-  }
-
+  reached = places_reached([:a], walks.map(walk => walk.0))
   expect heights.map((node, height) => "{survey.names[node]} {height.units}").sorted()
     == reached.map(place => "{place.name} {ground[Int(place)]}").sorted()
 }

@@ -1,16 +1,13 @@
 import ./adjustment { Weighting }
 import ./fieldwork {
-  CarefulStation, CarefulSurvey, CarefulWalk, Known, Pair, Station, Walk, book_of, walks_between,
+  CarefulStation, CarefulSurvey, CarefulWalk, Known, Pair, Walk, book_of, simple_walk,
+  walks_between,
 }
-import ./fixtures { Place, read_book }
+import ./fixtures { Place, places_reached, read_book, setups, usual }
 import ./records { Side }
-import ./transcript { HeightMeters }
 
-fn report_of(lines: Str) -> Text {
-  render(Survey.of(read_book("day 2026-10-12; {lines}"), survey.Tolerances {
-    loop_miss: 400,
-    repeat_spread: 50,
-  }))
+fn report_of(text: Str) -> Text {
+  render(Survey.of(read_book("day 2026-10-12; {text}"), usual))
 }
 
 test "an empty book has empty sections" {
@@ -51,8 +48,8 @@ test "a setup that can't be used is listed with the reason" {
   )
 }
 
-fn printed(walks: [Walk], known: Known, loop_miss: loops.Tolerance = 400) -> Text {
-  render(Survey.of(book_of(walks, known), survey.Tolerances { loop_miss, repeat_spread: 50 }))
+fn printed(walks: [Walk], known: Known, loop_miss: loops.Tolerance = usual.loop_miss) -> Text {
+  render(Survey.of(book_of(walks, known), survey.Tolerances { ..usual, loop_miss }))
 }
 
 fn section_of(report: Str, title: Str) -> Text {
@@ -297,7 +294,7 @@ test "Remeasure lists just what isn't trusted, however much that is" (
   walks: List<Walk>,
   known: Known,
 ) {
-  found = Survey.of(book_of(walks, known), survey.Tolerances { loop_miss: 400, repeat_spread: 50 })
+  found = Survey.of(book_of(walks, known), usual)
   report = render(found)
   for i, link in found.network.links {
     heading = if link.source is :known(given) {
@@ -313,7 +310,7 @@ test "Remeasure lists just what isn't trusted, however much that is" (
 }
 
 test "groups with no known height come after the other entries, which they keep" {
-  setups = [
+  sightings = [
     "back 1 C 1.5 20; fore 2 D 0.5 20",
     "back 3 A 2.25 30; fore 4 B 0.25 30",
     "back 5 F 1 25; fore 6 E 1.75 25",
@@ -321,7 +318,7 @@ test "groups with no known height come after the other entries, which they keep"
     "back 9 B 0.3 30; fore 10 A 2.3 30",
     "back 11 B 1 10",
   ]
-  expect report_of("known A 100; known FAR 250; setup; {setups.join("; setup; ")}") == """
+  expect report_of("known A 100; known FAR 250; setup; {sightings.join("; setup; ")}") == """
     Heights
       marker   height m  status   source
       C               -  unknown  no route to a known height
@@ -362,13 +359,7 @@ test "groups with no known height come after the other entries, which they keep"
 fn unanchored_numbers(ends: [(Place, Place)], known: Known) -> List<Int> {
   if known.all(height => height is none) { return [] }
   List.filled_by(ends.size, i => i + 1).filter(number => {
-    var joined = Set.of([ends[number - 1].0])
-    for _ in Place.all {
-      for (from, to) in ends {
-        if joined.has(from) or joined.has(to) { joined.extend([from, to]) }
-      }
-    }
-
+    joined = places_reached([ends[number - 1].0], ends)
     joined.all(place => known[Int(place)] is none)
       and not ends[..number - 1].any(((from, _)) => joined.has(from))
   })
@@ -401,8 +392,7 @@ test "so it does when every loop closes, and at most one height is known" (
 ) {
   var known: Known = [none; 5]
   if benchmark is some(place) { known[Int(place)] = 0 }
-  stations: List<Station> = [Station { back: [0], fore: [0], distance: 2000 }]
-  out = ends.map(((from, to)) => Walk { from, to, stations })
+  out = ends.map(((from, to)) => simple_walk(from, to, 0))
   expect_unanchored_listed(out + out.map(walk => walk.reversed()), known)
 }
 
@@ -463,7 +453,7 @@ test "each stretch and known height is listed on the shortest loop that it could
   walks: List<Walk>,
   known: Known,
 ) {
-  found = Survey.of(book_of(walks, known), survey.Tolerances { loop_miss: 400, repeat_spread: 50 })
+  found = Survey.of(book_of(walks, known), usual)
   spans = spans_of(walks, known)
   for link in 0..spans.size {
     through = found.loops.filter(circuit => circuit.steps.any(step => step.link == link))
@@ -484,12 +474,7 @@ test "the least error that any loop at all could show is printed under Remeasure
     known[i] = if is_given { i32(0) } else { none }
   }
 
-  level = plan.map(((from, to, distance)) => Walk {
-    from,
-    to,
-    stations: [Station { back: [0], fore: [0], distance }],
-  })
-
+  level = plan.map(((from, to, distance)) => simple_walk(from, to, 0, distance: distance))
   for bad in 0..level.size {
     centimeters = shortest_loop_through(spans_of(level, known), bad) else continue
     error = (400 * 400 * centimeters / 100_000).isqrt() + 1
@@ -544,14 +529,15 @@ test "the later tests add just what a report of the rest alone would blame, and 
   known: Known,
 ) {
   walks = walks_between(pairs)
-  found = Survey.of(book_of(walks, known), survey.Tolerances { loop_miss: 400, repeat_spread: 50 })
+  found = Survey.of(book_of(walks, known), usual)
   report = render(found)
   rest =
     rest_of(report, walks, known, reasons => is_in_doubt(reasons) and reasons != [later_reason])
   alone = printed(rest.walks, rest.known)
 
   missed = rows_of(alone, "Loops").filter(row => row[4] == "MISSES")
-  expect rows_of(report, "Loops")[loops.find(found.network, 400).size..].map(row => copy row[1..])
+  expect rows_of(report, "Loops")[loops.find(found.network, usual.loop_miss).size..]
+      .map(row => copy row[1..])
     == missed.map(row => row[1..5] + row[5..].map(word => rest.renumbered(word)))
 
   var entries = ""
@@ -573,17 +559,6 @@ test "the later tests add just what a report of the rest alone would blame, and 
     or not after.contains("loop that misses") and not after.contains("would")
   expect not before.contains(later_reason)
     and report.count(later_reason) == entries.count(later_reason)
-}
-
-// Each stretch is one setup of 500 m, and is written as its ends' letters and its rise in mm.
-fn setups(stretches: Str) -> Text {
-  var text = ""
-  for i, word in stretches.words().list() {
-    rise = HeightMeters.units(100 * units_of(word[2..]))
-    text += "setup; back {2 * i} {word[..1]} {rise} 250; fore {2 * i + 1} {word[1..2]} 0 250;"
-  }
-
-  text
 }
 
 test "the rest is tested as often as it takes" {
@@ -749,10 +724,7 @@ fn plain_line_miss(line: [(Listed, Listed)], inner: [Text]) -> Int {
 test "Remeasure lists just the lines that miss, before any groups with no known height" (
   valley: Valley,
 ) {
-  found = Survey.of(read_book("day 2026-10-12; {valley.lines()}"), survey.Tolerances {
-    loop_miss: 400,
-    repeat_spread: 50,
-  })
+  found = Survey.of(read_book("day 2026-10-12; {valley.lines()}"), usual)
 
   report = render(found)
   entries = plain_line_entries(report)
@@ -823,7 +795,7 @@ fn without_directions(report: Str) -> List<Text> {
 }
 
 fn printed_adjustment(walks: [Walk], known: Known, weighting: Weighting) -> Text {
-  found = Survey.of(book_of(walks, known), survey.Tolerances { loop_miss: 400, repeat_spread: 50 })
+  found = Survey.of(book_of(walks, known), usual)
   render_adjusted(found, Adjustment.of(found.network, found.trusts(), weighting))
 }
 
@@ -906,7 +878,7 @@ test "the CSV has just the printed markers, heights and statuses, in their order
   weighting: Weighting,
 ) {
   book = book_of(walks_with(work, blunder), work.known())
-  found = Survey.of(book, survey.Tolerances { loop_miss: 400, repeat_spread: 50 })
+  found = Survey.of(book, usual)
   adjusted = Adjustment.of(found.network, found.trusts(), weighting)
   var expected = "marker,height_m,status\n"
   for row in rows_of(render_adjusted(found, adjusted), "Adjusted heights") {

@@ -1,12 +1,10 @@
-import ./fieldwork { Known, Pair, Station, Walk, book_of, walks_between }
-import ./fixtures { Place, read_book }
+import ./fieldwork { Known, Pair, Walk, book_of, simple_walk, walks_between }
+import ./fixtures { read_book, usual }
 import ./records { Side }
 import ./transcript { DistanceMeters, HeightMeters }
 
-const usual = Tolerances { loop_miss: 400, repeat_spread: 50 }
-
-fn survey_of(lines: Str) -> Survey {
-  Survey.of(read_book("day 2026-10-12; known A 10; {lines}"), usual)
+fn survey_of(text: Str) -> Survey {
+  Survey.of(read_book("day 2026-10-12; known A 10; {text}"), usual)
 }
 
 fn Survey.height_of(self, name: Str) -> (Int, Trust)? {
@@ -171,30 +169,27 @@ test "so it does when runs share errors, and the rest has to be tested" (
   )
 }
 
-fn walk(from: Place, to: Place, rise: i32, setup_count: Size = 1) -> Walk {
-  level = Station { back: [0], fore: [0], distance: 2000 }
-  Walk {
-    from,
-    to,
-    stations: [Station { ..level, back: [rise] }] + List.filled(setup_count - 1, level),
-  }
-}
-
 // Each stretch is tried both ways.
 fn either_way(walks: [Walk]) -> List<(Walk, Bool)> { walks.map(walk => (walk, each(false, true))) }
 
 test "a stretch's direction doesn't choose between two loops of as many setups" {
   walks = [
-    walk(:a, :b, 1),
-    walk(:d, :e, 2),
-    walk(:b, :e, 4, 2),
-    walk(:a, :d, 8, 2),
-    walk(:d, :b, 16),
+    simple_walk(:a, :b, 1),
+    simple_walk(:d, :e, 2),
+    simple_walk(:b, :e, 4, 2),
+    simple_walk(:a, :d, 8, 2),
+    simple_walk(:d, :b, 16),
   ]
   expect_only_signs_change(either_way(walks), [none; 5], usual)
 }
 
 test "a stretch's direction doesn't choose between two routes to a height" {
-  walks = [walk(:b, :c, 1), walk(:a, :b, 2), walk(:a, :c, 4), walk(:b, :d, 8), walk(:c, :d, 16)]
+  walks = [
+    simple_walk(:b, :c, 1),
+    simple_walk(:a, :b, 2),
+    simple_walk(:a, :c, 4),
+    simple_walk(:b, :d, 8),
+    simple_walk(:c, :d, 16),
+  ]
   expect_only_signs_change(either_way(walks), [0, none, none, none, none], usual)
 }
