@@ -3,10 +3,11 @@
 
 The grid and the line have a million setups each, which have to take under 30 seconds.
 """
-import os
 import random
 import subprocess
 from pathlib import Path
+
+from books import PROGRAM, pack
 
 SECONDS_ALLOWED = 30
 BASE = 286_000_000
@@ -17,22 +18,18 @@ def meters(units):
     return f"{units / 100_000:.5f}"
 
 
+def setups_of(start, end, rise, setup_count, distance):
+    for i in range(setup_count):
+        back = f"M{start} {meters(rise)}" if i == 0 else "~T 0"
+        fore = f"M{end}" if i == setup_count - 1 else "~T"
+        yield f"{back} {distance}", f"{fore} 0 {distance}"
+
+
 def check(shape, stretches, heights, *options):
     """A stretch is its ends' numbers, its rise, its setups and the meters of each sight."""
-    with Path("text").open("w") as text:
-        text.write(f"day 2026-10-12\nknown M0 {meters(heights[0])}\n")
-        number = 0
-        for start, end, rise, setups, distance in stretches:
-            for i in range(setups):
-                back = f"M{start} {meters(rise)}" if i == 0 else "~T 0"
-                fore = f"M{end}" if i == setups - 1 else "~T"
-                text.write(f"setup\nback {number} {back} {distance}\nfore {number + 1} {fore} 0 {distance}\n")
-                number += 2
-
-    program = os.environ["PROGRAM"]
-    subprocess.run([program, "pack", "text", "--out", shape], check=True)
+    pack(shape, [f"M0 {meters(heights[0])}"], (setup for each in stretches for setup in setups_of(*each)))
     output = subprocess.run(
-        [program, "adjust", shape, "--csv", "heights.csv", *options],
+        [PROGRAM, "adjust", shape, "--csv", "heights.csv", *options],
         stdout=subprocess.PIPE,
         text=True,
         timeout=SECONDS_ALLOWED,

@@ -5,21 +5,12 @@ import signal
 import subprocess
 from pathlib import Path
 
+from books import PROGRAM, pack
+
 
 def run(*arguments, **streams):
-    result = subprocess.run([os.environ["PROGRAM"], *arguments], stderr=subprocess.PIPE, text=True, **streams)
+    result = subprocess.run([PROGRAM, *arguments], stderr=subprocess.PIPE, text=True, **streams)
     return result.returncode, result.stderr
-
-
-def pack(setup_count):
-    """Makes a book of one run, in which every marker is permanent."""
-    with Path("text").open("w") as text:
-        text.write("day 2026-10-12\nknown M0 100\n")
-        for i in range(setup_count):
-            text.write(f"setup\nback {2 * i} M{i} 1.5 20\nfore {2 * i + 1} M{i + 1} 1.5 20\n")
-    book = f"{setup_count}.lvb"
-    assert run("pack", "text", "--out", book) == (0, "")
-    return book
 
 
 def incomplete(reason):
@@ -37,7 +28,9 @@ endings = {
 }
 
 for setup_count in [1, 1000, 30_000, 1_000_000]:
-    book = pack(setup_count)
+    # Every marker is permanent, so each setup has a row in the tables.
+    book = f"{setup_count}.lvb"
+    pack(book, ["M0 100"], ((f"M{i} 1.5 20", f"M{i + 1} 1.5 20") for i in range(setup_count)))
     Path("cut").write_bytes(Path(book).read_bytes()[:-1])
     for command in [("dump", book), ("dump", "cut"), ("report", book), ("adjust", book)]:
         for output, expected in endings.items():

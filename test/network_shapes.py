@@ -3,10 +3,10 @@
 
 Each takes about a second or less, and a search that grows with the square of the size takes minutes.
 """
-import os
 import random
 import subprocess
-from pathlib import Path
+
+from books import PROGRAM, pack
 
 SIZE = 50_000
 SECONDS_ALLOWED = 20
@@ -18,14 +18,12 @@ def check(shape, stretches, known=(0,), unanchored=0, bad=(), error=10):
 
     The stretches whose indexes are in `bad` read `error` meters too high.
     """
-    lines = ["day 2026-10-12"] + [f"known M{marker} 2860" for marker in known]
-    for i, (start, end) in enumerate(stretches):
-        lines += ["setup", f"back {2 * i} M{start} {1 + error if i in bad else 1:.5f} 20", f"fore {2 * i + 1} M{end} 1 20"]
-    Path("text").write_text("\n".join(lines))
-
-    program = os.environ["PROGRAM"]
-    subprocess.run([program, "pack", "text", "--out", shape], check=True)
-    report = subprocess.run([program, "report", shape], stdout=subprocess.PIPE, timeout=SECONDS_ALLOWED)
+    setups = (
+        (f"M{start} {1 + error if i in bad else 1:.5f} 20", f"M{end} 1 20")
+        for i, (start, end) in enumerate(stretches)
+    )
+    pack(shape, [f"M{marker} 2860" for marker in known], setups)
+    report = subprocess.run([PROGRAM, "report", shape], stdout=subprocess.PIPE, timeout=SECONDS_ALLOWED)
     assert report.returncode == (1 if unanchored or bad else 0), shape
     assert report.stdout.count(b"and those joined to it") == unanchored, shape
     return report.stdout
