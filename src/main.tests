@@ -3,15 +3,11 @@ import server/scenarios {
   CommandResult, check_all_or_nothing, check_concurrent, read_file, read_file_bytes, run_command,
   write_file,
 }
+import ./field_notes { drifting_line, one_setup, there_and_back, triangle }
 import ./fixtures { Place }
-import ./records { Record }
 
-const one_setup =
-  "day 2026-10-12\nknown A 2860.00000\nsetup\nback 1 A 2.00000 20.00\nfore 2 B 0.50000 20.00\n"
-
-const damage_mark = "damaged here: check for lost cancellations, then delete this line\n"
-
-fn with_tool(scene: fn()) {
+// The machine begins with two texts of books, in the files `in` and `other`.
+pub fn with_tool(scene: fn()) {
   scenarios.run(
     main,
     autostart: false,
@@ -20,64 +16,26 @@ fn with_tool(scene: fn()) {
   )
 }
 
-fn refusal(message: Str) -> CommandResult {
+// Makes the files `text` and `book`.
+pub fn pack_book(text: [u8]) {
+  write_file("text", text)
+  expect run_command("pack text -o book") == CommandResult {}
+}
+
+pub fn refusal(message: Str) -> CommandResult {
   CommandResult { exit_code: 2, stderr: "levelbook: {message}\n" }
 }
 
-test "a packed book dumps as its text" with scenarios {
-  with_tool(() => {
-    expect run_command("pack in --out book") == CommandResult {}
-    expect run_command("dump book") == CommandResult { stdout: one_setup }
-  })
+pub fn save_failure(message: Str) -> CommandResult {
+  CommandResult { ..refusal(message), exit_code: 3 }
 }
 
-test "a book is never overwritten" with scenarios {
-  with_tool(() => {
-    expect run_command("pack in -o book") == CommandResult {}
-    expect run_command("pack other -o book").exit_code == 3
-    expect run_command("dump book").stdout == one_setup
-  })
-}
-
-test "of two packs to one name, only one succeeds" with scenarios {
-  with_tool(() => check_concurrent("pack in -o book", "pack other -o book"))
-}
-
-test "whatever fails, there's a whole book or none" with scenarios {
-  with_tool(() => check_all_or_nothing("pack in -o book", reads: ["dump book"]))
-}
-
-test "a book that's cut short is an error, but its records can be recovered" with scenarios {
-  with_tool(() => {
-    expect run_command("pack in -o book") == CommandResult {}
-    whole = read_file_bytes("book") else panic("it was just packed")
-    write_file("cut", whole[..whole.size - 5])
-    cut_short = refusal("cut: record 6, at byte 65: the book is cut short")
-    expect run_command("dump cut") == CommandResult { ..cut_short, stdout: one_setup + damage_mark }
-    expect run_command("report cut") == cut_short
-  })
-}
-
-test "bad input is refused" with scenarios {
-  with_tool(() => {
-    expect run_command("dump x") == refusal("x: no such file or folder")
-    expect run_command("dump in") == refusal("in: this isn't a level book")
-    write_file("bad", "setup\nday today")
-    expect run_command("pack bad -o book")
-      == refusal("bad: line 2: expected a date such as 2026-10-12")
-    write_file("bad", [0xff])
-    expect run_command("pack bad -o book") == refusal("bad: this isn't UTF-8 text")
-    expect read_file_bytes("book") is none
-  })
+pub fn unreached_warning(name: Str) -> Text {
+  "levelbook: no stretch reaches the known height of {name}\n"
 }
 
 const sample_text: [u8] = embed "../sample/khumbu.txt"
 const sample_report: [u8] = embed "../sample/khumbu.report"
-
-fn pack_book(text: [u8]) {
-  write_file("text", text)
-  expect run_command("pack text -o book") == CommandResult {}
-}
 
 test "the sample's report names its bad sighting" with scenarios {
   with_tool(() => {
@@ -106,118 +64,6 @@ test "a book that contradicts itself gets no report" with scenarios {
   })
 }
 
-test "text from a book that's cut inside a cancellation doesn't pack" with scenarios {
-  with_tool(() => {
-    intact = """
-      day 2026-10-12
-      known A 100.00000
-      setup
-      back 1 A 1.50000 20.00
-      fore 2 B 0.90000 20.00
-      fore 3 B 0.50000 20.00
-
-      """
-    pack_book("{intact}cancel 2")
-    whole = read_file_bytes("book") else panic("it was just packed")
-    write_file("cut", whole[..whole.size - 7])
-    dumped = run_command("dump cut")
-    write_file("recovered", dumped.stdout)
-    expect run_command("pack recovered -o again") == refusal(
-      "recovered: line 7: this text is from a damaged book, so check for lost cancellations, then delete this line"
-    )
-    expect read_file_bytes("again") is none
-    expect dumped == CommandResult {
-      ..refusal("cut: record 7, at byte 83: the book is cut short"),
-      stdout: intact + damage_mark,
-    }
-  })
-}
-
-test "a damaged book's text is marked, however little of it is intact" with scenarios {
-  with_tool(() => {
-    write_file("header", "LVB1")
-    expect run_command("dump header").stdout == damage_mark
-    write_file("one", "LVB1K\u{1a}\u{4}\u{c}\u{11}\u{5}LUKLA\u{1a}%Mu")
-    expect run_command("dump one") == CommandResult {
-      ..refusal("one: record 2, at byte 19: the book is cut short"),
-      stdout: "known LUKLA 2860.00154\n{damage_mark}",
-    }
-  })
-}
-
-// What may befall a book's bytes. Positions are taken modulo the book's size.
-type Mishap = cut(u16) | changed(u16, Flips) | lost(u16) | added(u16, u8)
-type Flips = u8 where it != 0
-
-fn Mishap.done_to(self, book: [u8]) -> List<u8> {
-  var bytes = copy book
-  match self {
-    :cut(at) => bytes.truncate(at % book.size)
-    :changed(at, flips) => bytes[at % book.size] ^= flips
-    :lost(at) => _ = bytes.remove(at % book.size)
-    :added(at, byte) => bytes.insert(at % (book.size + 1), byte)
-  }
-
-  bytes
-}
-
-fn expect_no_silent_recovery(written: [Record], mishap: Mishap) {
-  book = mishap.done_to(Packed.encode(written))
-  with_tool(() => {
-    write_file("damaged", book)
-    dumped = run_command("dump damaged")
-    expect dumped.exit_code == 2
-    if not book.starts_with("LVB1") {
-      expect dumped == refusal("damaged: this isn't a level book")
-      return
-    }
-
-    write_file("recovered", dumped.stdout)
-    packing = run_command("pack recovered -o again")
-    expect packing.exit_code == 2 and read_file_bytes("again") is none
-    lines = dumped.stdout.lines()
-    expect packing.stderr.contains("line {lines.size}: ")
-
-    // Once that line is deleted, the records before the damage pack as they were written.
-    pack_book(dumped.stdout.strip_suffix(damage_mark) else panic("the mark comes last"))
-    expect read_file_bytes("book") == Packed.encode(written[..lines.size - 1])
-  })
-}
-
-test "a damaged book's dump never packs as it stands" (written: List<Record>, mishap: Mishap)
-    with scenarios {
-  expect_no_silent_recovery(written, mishap)
-}
-
-test "that holds wherever the damage is, from before the first record to after the last"
-    with scenarios {
-  written = transcript.parse("setup\ncancel 2")
-  at = u16(each(0..=Packed.encode(written).size))
-  expect_no_silent_recovery(
-    written,
-    each(Mishap.cut(at), :changed(at, 1), :lost(at), :added(at, 'U')),
-  )
-}
-
-test "a sound book's dump always packs to the same book" (written: List<Record>) with scenarios {
-  with_tool(() => {
-    write_file("sound", Packed.encode(written))
-    dumped = run_command("dump sound")
-    expect dumped.exit_code == 0
-    pack_book(dumped.stdout)
-    expect read_file_bytes("book") == read_file_bytes("sound")
-  })
-}
-
-const there_and_back = """
-  setup
-  back 1 LUKLA 1.50000 20.00
-  fore 2 CHORTEN 0.50000 20.00
-  setup
-  back 3 CHORTEN 0.60000 20.00
-  fore 4 LUKLA 1.60020 20.00
-  """
-
 test "a survey whose known height is misspelled doesn't pass" with scenarios {
   with_tool(() => {
     pack_book("day 2026-10-12\nknown LUKAL 2860.00000\n{there_and_back}")
@@ -243,7 +89,7 @@ test "a survey whose known height is misspelled doesn't pass" with scenarios {
 
       """
     expect run_command("report book")
-      == CommandResult { exit_code: 1, stdout, stderr: unreached("LUKAL") }
+      == CommandResult { exit_code: 1, stdout, stderr: unreached_warning("LUKAL") }
   })
 }
 
@@ -448,7 +294,7 @@ test "adjust doesn't hold a known height that Remeasure lists" with scenarios {
 
       """
     expect run_command("adjust book")
-      == CommandResult { exit_code: 1, stdout: usual, stderr: unreached("FAR") }
+      == CommandResult { exit_code: 1, stdout: usual, stderr: unreached_warning("FAR") }
 
     lenient = """
       Adjusted heights
@@ -475,7 +321,7 @@ test "adjust doesn't hold a known height that Remeasure lists" with scenarios {
 
       """
     expect run_command("adjust book --loop-tolerance 200")
-      == CommandResult { stdout: lenient, stderr: unreached("FAR") }
+      == CommandResult { stdout: lenient, stderr: unreached_warning("FAR") }
   })
 }
 
@@ -649,10 +495,6 @@ test "the old file is replaced, even when there's something to remeasure" with s
   })
 }
 
-fn save_failure(message: Str) -> CommandResult {
-  CommandResult { ..refusal(message), exit_code: 3 }
-}
-
 test "a file that can't be saved is named, and nothing else is printed" with scenarios {
   with_tool(() => {
     pack_book(ridge)
@@ -797,46 +639,6 @@ test "a book that's packed while the heights are being saved isn't overwritten" 
   })
 }
 
-// Each side is run both ways, and stretches 1 and 2 share an error.
-const triangle = """
-  # The staff may have stood on the wrong bolt at B in the morning.
-  day 2026-10-24
-  known A 100.00000
-  setup
-  back 1 A 1.60000 250.00
-  fore 2 B 0.50000 250.00
-  setup
-  back 3 B 0.50000 125.00
-  fore 4 ~T1 1.00000 125.00
-  setup
-  back 5 ~T1 0.90000 125.00
-  fore 6 A 1.50000 125.00
-  setup
-  back 7 B 1.50000 250.00
-  fore 8 C 0.50000 250.00
-  setup
-  back 9 C 0.50000 125.00
-  fore 10 ~T1 1.00000 125.00
-  setup
-  back 11 ~T1 1.00000 125.00
-  fore 12 B 1.50000 125.00
-  setup
-  back 13 C 0.40000 250.00
-  fore 14 A 2.40000 250.00
-  setup
-  back 15 A 1.50000 125.00
-  fore 16 ~T1 0.50000 125.00
-  setup
-  back 17 ~T1 1.70000 125.00
-  fore 18 C 0.70000 125.00
-  setup
-  back 19 A 1.50000 50.00
-  fore 20 D 1.00000 50.00
-  setup
-  back 21 D 1.00000 50.00
-  fore 22 A 1.50040 50.00
-  """
-
 test "returns that miss as their outward runs do are in doubt too" with scenarios {
   with_tool(() => {
     pack_book(triangle)
@@ -939,37 +741,6 @@ test "a steady drift is listed, though each stretch agrees with its return" with
   })
 }
 
-// Each return is 3 mm off, the last was walked outward, and `m4` should be `M4`.
-const drifting_line = """
-  day 2026-10-25
-  known M0 100.00000
-  known m4 108.00000
-  setup
-  back 1 M0 1.50000 250.00
-  fore 2 M1 0.50000 250.00
-  setup
-  back 3 M1 1.50000 250.00
-  fore 4 M2 0.50000 250.00
-  setup
-  back 5 M2 1.50000 250.00
-  fore 6 M3 0.50000 250.00
-  setup
-  back 7 M3 1.50000 250.00
-  fore 8 M4 0.50000 250.00
-  setup
-  back 9 M4 0.50000 250.00
-  fore 10 M3 1.50300 250.00
-  setup
-  back 11 M3 0.50000 250.00
-  fore 12 M2 1.50300 250.00
-  setup
-  back 13 M2 0.50000 250.00
-  fore 14 M1 1.50300 250.00
-  setup
-  back 15 M0 1.50300 250.00
-  fore 16 M1 0.50000 250.00
-  """
-
 test "a line that drifts is still adjusted, and is held to the loop tolerance" with scenarios {
   with_tool(() => {
     pack_book(drifting_line)
@@ -1053,13 +824,11 @@ test "a line that drifts is still adjusted, and is held to the loop tolerance" w
   })
 }
 
-fn unreached(name: Str) -> Text { "levelbook: no stretch reaches the known height of {name}\n" }
-
 test "a misspelled known height gets a warning, even if the survey passes" with scenarios {
   with_tool(() => {
     pack_book(drifting_line)
-    expect run_command("adjust book --csv heights.csv").stderr == unreached("m4")
-    expect run_command("report book --loop-tolerance 6").stderr == unreached("m4")
+    expect run_command("adjust book --csv heights.csv").stderr == unreached_warning("m4")
+    expect run_command("report book --loop-tolerance 6").stderr == unreached_warning("m4")
   })
 }
 
@@ -1101,7 +870,7 @@ test "the tables come with a warning of each known height that no stretch reache
       run_command(if is_adjusted and not known.is_empty() { "adjust book" } else { "report book" })
     markers = result.stdout.cut_text("\n\n").0.lines().filter_map(row => row.words().first())
     expect lonely.all(name => markers.has(name))
-    expect result.stderr == markers.filter(name => lonely.has(name)).map(unreached).join("")
+    expect result.stderr == markers.filter(name => lonely.has(name)).map(unreached_warning).join("")
     expect result.exit_code == Int(not result.stdout.ends_with("Remeasure\n  none\n"))
   })
 }

@@ -1,0 +1,84 @@
+// Texts of books that the tests of several subjects pack.
+
+pub const one_setup =
+  "day 2026-10-12\nknown A 2860.00000\nsetup\nback 1 A 2.00000 20.00\nfore 2 B 0.50000 20.00\n"
+
+pub const there_and_back = """
+  setup
+  back 1 LUKLA 1.50000 20.00
+  fore 2 CHORTEN 0.50000 20.00
+  setup
+  back 3 CHORTEN 0.60000 20.00
+  fore 4 LUKLA 1.60020 20.00
+  """
+
+// Each side is run both ways, and stretches 1 and 2 share an error.
+pub const triangle = """
+  # The staff may have stood on the wrong bolt at B in the morning.
+  day 2026-10-24
+  known A 100.00000
+  setup
+  back 1 A 1.60000 250.00
+  fore 2 B 0.50000 250.00
+  setup
+  back 3 B 0.50000 125.00
+  fore 4 ~T1 1.00000 125.00
+  setup
+  back 5 ~T1 0.90000 125.00
+  fore 6 A 1.50000 125.00
+  setup
+  back 7 B 1.50000 250.00
+  fore 8 C 0.50000 250.00
+  setup
+  back 9 C 0.50000 125.00
+  fore 10 ~T1 1.00000 125.00
+  setup
+  back 11 ~T1 1.00000 125.00
+  fore 12 B 1.50000 125.00
+  setup
+  back 13 C 0.40000 250.00
+  fore 14 A 2.40000 250.00
+  setup
+  back 15 A 1.50000 125.00
+  fore 16 ~T1 0.50000 125.00
+  setup
+  back 17 ~T1 1.70000 125.00
+  fore 18 C 0.70000 125.00
+  setup
+  back 19 A 1.50000 50.00
+  fore 20 D 1.00000 50.00
+  setup
+  back 21 D 1.00000 50.00
+  fore 22 A 1.50040 50.00
+  """
+
+// Each return is 3 mm off, the last was walked outward, and `m4` should be `M4`.
+pub const drifting_line = """
+  day 2026-10-25
+  known M0 100.00000
+  known m4 108.00000
+  setup
+  back 1 M0 1.50000 250.00
+  fore 2 M1 0.50000 250.00
+  setup
+  back 3 M1 1.50000 250.00
+  fore 4 M2 0.50000 250.00
+  setup
+  back 5 M2 1.50000 250.00
+  fore 6 M3 0.50000 250.00
+  setup
+  back 7 M3 1.50000 250.00
+  fore 8 M4 0.50000 250.00
+  setup
+  back 9 M4 0.50000 250.00
+  fore 10 M3 1.50300 250.00
+  setup
+  back 11 M3 0.50000 250.00
+  fore 12 M2 1.50300 250.00
+  setup
+  back 13 M2 0.50000 250.00
+  fore 14 M1 1.50300 250.00
+  setup
+  back 15 M0 1.50300 250.00
+  fore 16 M1 0.50000 250.00
+  """
