@@ -1,4 +1,4 @@
-// Texts of books that the tests of several subjects pack.
+// Texts that the tests of several subjects give to the command.
 
 pub const one_setup =
   "day 2026-10-12\nknown A 2860.00000\nsetup\nback 1 A 2.00000 20.00\nfore 2 B 0.50000 20.00\n"
@@ -82,3 +82,6 @@ pub const drifting_line = """
   back 15 M0 1.50300 250.00
   fore 16 M1 0.50000 250.00
   """
+
+// Saved heights, as a spreadsheet might write them back.
+pub const spreadsheet_csv = "\u{feff}marker,height_m,status\r\nOLD1,1.00000,adjusted\r\n"
