@@ -36,8 +36,23 @@ pub fn Walk.reversed(self) -> Walk {
   Walk { from: @to, to: @from, stations }
 }
 
+fn plain_median(readings: [i32]) -> Int {
+  var left = readings.sorted()
+  while left.size > 2 { left = copy left[1..left.size - 1] }
+  left.sum(reading => Int(reading)) / left.size
+}
+
+// Its rise, worked out without the code that's tested.
+pub fn plain_rise(walk: Walk) -> Int {
+  walk.stations.sum(station => plain_median(station.back) - plain_median(station.fore))
+}
+
 // Each place's known height, if it has one.
 pub type Known = [i32?; 5]
+
+pub fn height_given(known: Known, name: Str) -> Int {
+  known[Int(Place.from_name(name) else panic("it's a place"))] else panic("its height is known")
+}
 
 // Sightings are numbered from 1.
 pub fn book_of(walks: [Walk], known: Known) -> Book {
@@ -101,6 +116,16 @@ pub fn CarefulSurvey.walks(self) -> List<Walk> {
 
     Walk { from: walk.from, to: walk.to, stations }
   })
+}
+
+// Careful work, with at most one bad backsight.
+pub fn walks_with(work: CarefulSurvey, blunder: (u8, i16)?) -> List<Walk> {
+  var walks = work.walks()
+  if blunder is some((index, error)) and not walks.is_empty() {
+    walks[index % walks.size].stations[0].back[0] += error
+  }
+
+  walks
 }
 
 // Two markers on level ground. All the runs between them share `error`, as if from a wrong bolt.

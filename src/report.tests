@@ -1,13 +1,11 @@
 import ./adjustment { Weighting }
 import ./fieldwork {
-  CarefulStation, CarefulSurvey, CarefulWalk, Known, Pair, Walk, book_of, simple_walk,
-  walks_between,
+  CarefulSurvey, Known, Pair, Walk, book_of, height_given, plain_rise, simple_walk, walks_between,
+  walks_with,
 }
 import ./fixtures { Place, places_reached, read_book, setups, usual }
-import ./records { Side }
-
-fn report_of(text: Str) -> Text {
-  render(Survey.of(read_book("day 2026-10-12; {text}"), usual))
+import ./printout {
+  brackets, corrects, is_in_doubt, printed, reasons_for, report_of, rows_of, section_of, units_of,
 }
 
 test "an empty book has empty sections" {
@@ -46,37 +44,6 @@ test "a setup that can't be used is listed with the reason" {
   expect text.contains(
     "setup 2 on 2026-10-12 (not used)\n    its backsights name different markers\n"
   )
-}
-
-fn printed(walks: [Walk], known: Known, loop_miss: loops.Tolerance = usual.loop_miss) -> Text {
-  render(Survey.of(book_of(walks, known), survey.Tolerances { ..usual, loop_miss }))
-}
-
-fn section_of(report: Str, title: Str) -> Text {
-  report.split_text("\n\n").first_where(text => text.starts_with(title))
-    else panic("it's always there")
-}
-
-// The words of each row in a section's table.
-fn rows_of(report: Str, title: Str) -> List<List<Text>> {
-  section_of(report, title).lines()[2..].map(line => line.words().map(word => copy word))
-}
-
-// A height in meters and a miss in millimeters both end in the place of one instrument unit.
-fn units_of(number: Str) -> Int { number.replace(".", "").to_int() else panic("it's a number") }
-
-fn plain_median(readings: [i32]) -> Int {
-  var left = readings.sorted()
-  while left.size > 2 { left = copy left[1..left.size - 1] }
-  left.sum(reading => Int(reading)) / left.size
-}
-
-fn plain_rise(walk: Walk) -> Int {
-  walk.stations.sum(station => plain_median(station.back) - plain_median(station.fore))
-}
-
-fn height_given(known: Known, name: Str) -> Int {
-  known[Int(Place.from_name(name) else panic("it's a place"))] else panic("its height is known")
 }
 
 // The rise from one marker to another, over a stretch that has to join them.
@@ -148,145 +115,6 @@ test "a printed miss is the sum around its printed route" (walks: List<Walk>, kn
 
     expect units_of(row[2]) == miss
     expect row[4] == if miss.abs() <= units_of(row[3]) { "closes" } else { "MISSES" }
-  }
-}
-
-const brackets = ascii_set("[]")
-
-// The least tolerance that lets every loop close, so that the small errors use up all of one's.
-fn tightest_tolerance(walks: [Walk], known: Known) -> loops.Tolerance {
-  var tolerance = 0
-  for row in rows_of(printed(walks, known), "Loops") {
-    (centimeters, miss) = (units_of(row[1]), units_of(row[2]))
-    while tolerance * tolerance * centimeters < miss * miss * 100_000 { tolerance += 1 }
-  }
-
-  expect not printed(walks, known, tolerance).contains("MISSES")
-  tolerance
-}
-
-// The lines under one heading in the Remeasure list.
-fn reasons_for(report: Str, heading: Str) -> List<Text> {
-  lines = section_of(report, "Remeasure").lines()
-  start = lines.find_where(line => line.starts_with("  {heading}")) else return []
-  under = lines[start + 1..]
-  under[..under.find_where(line => not line.starts_with("    ")) else under.size].map(
-    line => copy line.trim()
-  )
-}
-
-// Whether the first reason gives a range, and a direction, that would put right an error.
-fn corrects(reasons: [Text], error: Int) -> Bool {
-  reason = reasons.first() else return false
-  [least, "to", most, "mm", way] = reason.words().list().last_items(5) else return false
-  units_of(least) <= error.abs() <= units_of(most)
-    and way == if error > 0 { "lower" } else { "higher" }
-}
-
-// Its indexes are taken modulo the sizes of their lists.
-data Misreading { walk: u8, station: u8, side: Side, repeat: u8, error: i16 }
-
-test "one bad reading among small errors is printed under Remeasure" (
-  work: CarefulSurvey,
-  bad: Misreading,
-  slack: u8,
-) {
-  expect_it_listed(work, bad, slack)
-}
-
-test "so is each bad reading in a network of long and short loops" {
-  ends: List<(Place, Place)> = [
-    (:a, :b),
-    (:b, :c),
-    (:d, :c),
-    (:d, :e),
-    (:e, :a),
-    (:b, :a),
-    (:c, :e),
-    (:b, :d),
-  ]
-  plan = List.filled_by(ends.size, i => {
-    station = CarefulStation {
-      fore: -900,
-      climb: 7000,
-      noise: i8(i % 3 * 20 - 15),
-      repeats: 1 + i % 2,
-      meters: if i % 4 == 0 { 400 } else { 5 + i },
-    }
-
-    CarefulWalk { from: ends[i].0, to: ends[i].1, stations: List.filled(1 + i % 3, station) }
-  })
-
-  work = CarefulSurvey {
-    ground: [0, 900, -40, 30_000, 5],
-    known_noise: [9, none, -30, 0, none],
-    plan,
-  }
-
-  bad = Misreading {
-    walk: u8(each(0..ends.size)),
-    station: 1,
-    side: each(Side.all),
-    repeat: each(0, 1),
-    error: each(-3000, -300, -30, 30, 300, 3000),
-  }
-
-  expect_it_listed(work, bad, 0)
-}
-
-fn expect_it_listed(work: CarefulSurvey, bad: Misreading, slack: u8) {
-  var walks = work.walks()
-  if walks.is_empty() { return }
-  tolerance = tightest_tolerance(walks, work.known()) + slack
-  loop_count = rows_of(printed(walks, work.known(), tolerance), "Loops").size
-
-  index = bad.walk % walks.size
-  good = copy walks[index]
-  at = bad.station % good.stations.size
-  repeats = good.stations[at].back.size
-  repeat = bad.repeat % repeats
-  match bad.side {
-    :back => walks[index].stations[at].back[repeat] += bad.error
-    :fore => walks[index].stations[at].fore[repeat] += bad.error
-  }
-
-  report = printed(walks, work.known(), tolerance)
-  reasons = reasons_for(report, "stretch {index + 1},")
-  if report.contains("MISSES") { expect is_in_doubt(reasons) }
-
-  // Any further loops were drawn without the suspects, and the small errors may make those miss.
-  misses = rows_of(report, "Loops")[..loop_count].any(row => row[4] == "MISSES")
-  if misses {
-    expect corrects(reasons, plain_rise(walks[index]) - plain_rise(good))
-  }
-
-  if repeats == 3 { expect not misses }
-
-  is_disputed = repeats > 1 and Int(bad.error).abs() > 50
-  expect report.count("differ by") == Int(is_disputed)
-  expect reasons.any(reason => reason.contains("differ by")) == is_disputed
-  if misses and is_disputed {
-    earlier = walks[..index].flat_map(walk => walk.stations) + good.stations[..at]
-    number = earlier.sum(station => 2 * station.back.size) + Int(bad.side) * repeats + repeat + 1
-    expect reasons[1].ends_with("sighting {number} would explain the miss")
-    expect section_of(report, "Remeasure").lines()[1].starts_with("  stretch {index + 1},")
-  }
-}
-
-test "one bad known height among small errors is printed under Remeasure" (
-  work: CarefulSurvey,
-  bad: Place,
-  error: i16,
-) {
-  var known = work.known()
-  height = known[Int(bad)] else return
-  tolerance = tightest_tolerance(work.walks(), known)
-  known[Int(bad)] = height + error
-
-  report = printed(work.walks(), known, tolerance)
-  if report.contains("MISSES") {
-    expect corrects(reasons_for(report, "the known height of {bad.name}"), error)
-    expect rows_of(report, "Heights").all(row => row[0] != bad.name or row[2] != "given")
   }
 }
 
@@ -485,8 +313,6 @@ test "the least error that any loop at all could show is printed under Remeasure
 }
 
 const later_reason = "it's on a loop that misses without the other suspects"
-
-fn is_in_doubt(reasons: [Text]) -> Bool { reasons.any(reason => reason != "no loop checks it") }
 
 // Part of a book. `numbers` has each stretch's number in the whole.
 data Rest { walks: List<Walk> = [], numbers: List<Int> = [], known: Known }
@@ -803,16 +629,6 @@ test "a known height alone is held, and the other sections are empty" {
   expect printed_adjustment([], [-5, none, none, none, none], :by_length)
     == "Adjusted heights\n  marker  height m  status\n  a       -0.00005  held\n\n"
       + "Corrections\n  none\n\nFit\n  none\n\nRemeasure\n  none\n"
-}
-
-// Careful work, with at most one bad backsight.
-fn walks_with(work: CarefulSurvey, blunder: (u8, i16)?) -> List<Walk> {
-  var walks = work.walks()
-  if blunder is some((index, error)) and not walks.is_empty() {
-    walks[index % walks.size].stations[0].back[0] += error
-  }
-
-  walks
 }
 
 test "an adjustment goes by the printed report, and its corrected rises join its printed heights" (
