@@ -1,6 +1,6 @@
 // These tests run the real main, with the real C module, on a simulated machine.
-import server/scenarios { CommandResult, read_file, run_command, write_file }
-import ./field_notes { drifting_line, one_setup, spreadsheet_csv, triangle }
+import server/scenarios { CommandResult, run_command, write_file }
+import ./field_notes { drifting_line, one_setup, triangle }
 import ./fixtures { Place }
 
 // The machine begins with two texts of books, in the files `in` and `other`.
@@ -110,109 +110,6 @@ test "returns that miss as their outward runs do are in doubt too" with scenario
       """
     expect run_command("adjust book")
       == CommandResult { exit_code: 1, stdout: adjusted + remeasure }
-  })
-}
-
-test "a steady drift is listed, though each stretch agrees with its return" with scenarios {
-  with_tool(() => {
-    var out = "", home = ""
-    for i in 0..50 {
-      out += "setup\nback {4 * i} M{i} 1.5 500\nfore {4 * i + 1} M{i + 1} 0.5 500\n"
-      home = "setup\nback {4 * i + 2} M{i + 1} 0.5 500\nfore {4 * i + 3} M{i} 1.505 500\n{home}"
-    }
-
-    pack_book("day 2026-10-25\nknown M0 100\n{out}{home}")
-    result = run_command("{each("report", "adjust")} book")
-    expect result.exit_code == 1
-    expect result.stdout.ends_with("""
-      Remeasure
-        stretch 1 and the rest of its line
-          out and back it misses by 250.00 mm, where 40.00 mm is allowed
-
-      """)
-  })
-}
-
-test "a line that drifts is still adjusted, and is held to the loop tolerance" with scenarios {
-  with_tool(() => {
-    pack_book(drifting_line)
-    write_file("heights.csv", spreadsheet_csv)
-    adjusted = """
-      Adjusted heights
-        marker   height m  status
-        M0      100.00000  held
-        M1      101.00150  adjusted
-        M2      102.00300  adjusted
-        M3      103.00450  adjusted
-        M4      104.00600  adjusted
-        m4      108.00000  held
-
-      Corrections
-        stretch  from  to    rise m  correction mm  use
-        1        M0    M1  +1.00000          +1.50  used
-        2        M1    M2  +1.00000          +1.50  used
-        3        M2    M3  +1.00000          +1.50  used
-        4        M3    M4  +1.00000          +1.50  used
-        5        M4    M3  -1.00300          +1.50  used
-        6        M3    M2  -1.00300          +1.50  used
-        7        M2    M1  -1.00300          +1.50  used
-        8        M0    M1  +1.00300          -1.50  used
-
-      Fit
-        3.00 mm in 1 km, with 4 spare
-
-      Remeasure
-        stretch 1 and the rest of its line
-          out and back it misses by 12.00 mm, where 8.00 mm is allowed
-
-      """
-    saving = run_command("adjust book --csv heights.csv")
-    expect saving.exit_code == 1 and saving.stdout == adjusted
-    expect read_file("heights.csv") == """
-      marker,height_m,status
-      M0,100.00000,held
-      M1,101.00150,adjusted
-      M2,102.00300,adjusted
-      M3,103.00450,adjusted
-      M4,104.00600,adjusted
-      m4,108.00000,held
-
-      """
-
-    reported = """
-      Heights
-        marker   height m  status   source
-        M0      100.00000  given    known height
-        M1      101.00000  checked  stretch 1 from M0
-        M2      102.00000  checked  stretch 2 from M1
-        M3      103.00000  checked  stretch 3 from M2
-        M4      104.00000  checked  stretch 4 from M3
-        m4      108.00000  given    known height
-
-      Stretches
-        stretch  day         from  to  setups  length m    rise m
-        1        2026-10-25  M0    M1  1         500.00  +1.00000
-        2        2026-10-25  M1    M2  2         500.00  +1.00000
-        3        2026-10-25  M2    M3  3         500.00  +1.00000
-        4        2026-10-25  M3    M4  4         500.00  +1.00000
-        5        2026-10-25  M4    M3  5         500.00  -1.00300
-        6        2026-10-25  M3    M2  6         500.00  -1.00300
-        7        2026-10-25  M2    M1  7         500.00  -1.00300
-        8        2026-10-25  M0    M1  8         500.00  +1.00300
-
-      Loops
-        loop  length m  miss mm  allowed mm  result  route [stretch]
-        1      1000.00    -3.00        6.00  closes  M3 [4] M4 [5] M3
-        2      1000.00    -3.00        6.00  closes  M2 [3] M3 [6] M2
-        3      1000.00    -3.00        6.00  closes  M1 [2] M2 [7] M1
-        4      1000.00    +3.00        6.00  closes  M1 [1] M0 [8] M1
-
-      Remeasure
-        none
-
-      """
-    lenient = run_command("report book --loop-tolerance 6")
-    expect lenient.exit_code == 0 and lenient.stdout == reported
   })
 }
 

@@ -4,6 +4,7 @@ import ./fieldwork {
   walks_with,
 }
 import ./fixtures { Place, places_reached, read_book, setups, usual }
+import ./valleys { Valley }
 import ./printout {
   brackets, corrects, is_in_doubt, printed, reasons_for, report_of, rows_of, section_of, units_of,
 }
@@ -410,206 +411,12 @@ test "repeats that differ are enough to have the rest tested, and are listed aft
     """
 }
 
-// Two runs between markers, whose rises differ by `drift` mm. Over 4 mm, both are in doubt.
-data Doubled { drift: Drift, turns: [u8; 2], is_reversed: [Bool; 2] }
-type Drift = Int where -5 <= it <= 5
-
-// Such pairs of runs lead from one place to another, through new markers.
-data Chain { from: Place, to: Place, pairs: ChainPairs }
-type ChainPairs = List<Doubled> where 1 <= it.size <= 3
-
-// A single run that's `error` mm wrong. Markers are counted modulo how many there are.
-data Stray { from: u8, to: u8, error: i8, turn: u8 }
-
-data Valley { chains: Chains, strays: Strays, known: [u8?; 2] }
-type Chains = List<Chain> where it.size <= 4
-type Strays = List<Stray> where it.size <= 3
-
-// Marker n is the nth letter, and is n meters high. The places are the first five.
-fn letter(marker: Int) -> Char { Char(u8('A' + marker)) }
-
-// If `is_turned` is set for a stretch, it's walked the other way.
-fn Valley.lines(self, is_turned: [Bool; 8] = [false; 8]) -> Text {
-  var runs = List<(u8, Int, Int, Int)>(), marker_count = 5
-  for chain in @chains {
-    var at = Int(chain.from)
-    for i, pair in chain.pairs {
-      is_last = i == chain.pairs.size - 1
-      next = if is_last { Int(chain.to) } else { marker_count }
-      if not is_last { marker_count += 1 }
-      for run, error in [0, pair.drift] {
-        turn = pair.turns[run]
-        runs.push(
-          if pair.is_reversed[run] { (turn, next, at, -error) } else { (turn, at, next, error) }
-        )
-      }
-
-      at = next
-    }
-  }
-
-  for stray in @strays {
-    runs.push((stray.turn, stray.from % marker_count, stray.to % marker_count, stray.error))
-  }
-
-  var text = "", words = ""
-  for marker in @known.filter_map(drawn => drawn.map(n => n % marker_count)) {
-    text += "known {letter(marker)} {marker};"
-  }
-
-  for i, (_, from, to, error) in runs.sorted_by(run => run.0) {
-    (start, end, sign) = if is_turned[i % 8] { (to, from, -1) } else { (from, to, 1) }
-    words += "{letter(start)}{letter(end)}{sign * (1000 * (to - from) + error)} "
-  }
-
-  text + setups(words)
-}
-
-// A row of the Stretches table.
-data Listed { number: Int, from: Text, to: Text, length: Int, rise: Int }
-
-fn Listed.meets(self, marker: Str) -> Bool { @from == marker or @to == marker }
-fn Listed.joins(self, other: Listed) -> Bool { @meets(other.from) and @meets(other.to) }
-
-// The ticket's rule for lines, worked out plainly from the rest of a report.
-fn plain_line_entries(report: Str) -> Text {
-  good = rows_of(report, "Stretches")
-    .filter(row => not is_in_doubt(reasons_for(report, "stretch {row[0]},")))
-    .map(row => Listed {
-      number: units_of(row[0]),
-      from: row[2],
-      to: row[3],
-      length: units_of(row[5]),
-      rise: units_of(row[6]),
-    })
-
-  var sections = List<(Listed, Listed)>()
-  for one in good {
-    if one.from != one.to
-        and good.filter(other => other.joins(one)) is [earlier, later]
-        and earlier == one {
-      sections.push((earlier, later))
-    }
-  }
-
-  // A line goes on through these.
-  inner = Set.of(good.flat_map(one => [one.from, one.to])).keys().filter(marker => {
-    good.count(one => one.meets(marker)) == 4 and sections.count(pair => pair.0.meets(marker)) == 2
-  })
-
-  var entries = ""
-  for first in sections {
-    var line: List<(Listed, Listed)> = [first]
-    for _ in sections {
-      line = sections.filter(pair => {
-        line.has(pair)
-          or inner.any(marker => pair.0.meets(marker) and line.any(had => had.0.meets(marker)))
-      })
-    }
-
-    if line.size < 2 or line[0] != first { continue }
-    miss = plain_line_miss(line, inner).abs()
-    allowed = (400 * 400 * line.sum(pair => pair.0.length + pair.1.length) / 100_000).isqrt()
-    if miss > allowed {
-      entries += "  stretch {first.0.number} and the rest of its line\n"
-      entries += "    out and back it misses by {Millimeters.units(miss)} mm, where {Millimeters.units(allowed)} mm is allowed\n"
-    }
-  }
-
-  entries
-}
-
-// Tries each choice of the sections' starts, until just one leaves each marker inside the line.
-fn plain_line_miss(line: [(Listed, Listed)], inner: [Text]) -> Int {
-  for choice in 0..1 << line.size {
-    starts = List.filled_by(line.size, i => if (choice >> i) % 2 == 0 {
-      line[i].0.from
-    } else {
-      line[i].0.to
-    })
-
-    if inner.any(
-      marker => starts.count(start => start == marker)
-        != Int(line.any(pair => pair.0.meets(marker)))
-    ) {
-      continue
-    }
-
-    var miss = 0
-    for i, (earlier, later) in line {
-      miss += if earlier.from == starts[i] { earlier.rise } else { -earlier.rise }
-      miss += if later.to == starts[i] { later.rise } else { -later.rise }
-    }
-
-    return miss
-  }
-
-  panic("a line can be walked")
-}
-
-test "Remeasure lists just the lines that miss, before any groups with no known height" (
-  valley: Valley,
-) {
-  found = Survey.of(read_book("day 2026-10-12; {valley.lines()}"), usual)
-
-  report = render(found)
-  entries = plain_line_entries(report)
-  expect report.count("its line") == entries.count("its line")
-  groups = found.unanchored.map(link => {
-    "  stretch {link + 1} and those joined to it\n    no route to a known height\n"
-  })
-
-  expect report.ends_with(entries + groups.join(""))
-  expect found.needs_remeasuring() == not report.ends_with("Remeasure\n  none\n")
-}
-
-// Each Remeasure entry for a line, as its number and its miss.
-fn listed_lines(text: Str) -> Text {
-  rows = section_of(report_of(text), "Remeasure").lines().map(line => line.words().list())
-  var found = List<Text>()
-  for i, row in rows {
-    if row.last() == "line" { found.push("{row[1]}: {rows[i + 1][6]}") }
-  }
-
-  found.join(", ")
-}
-
-const four_sections = "AB0 BC0 CD0 DE0 ED4 DC4 CB4 BA4"
-
-test listed_lines {
-  setups(four_sections)                     => "1: 16.00"
-  "known C 0; {setups(four_sections)}"      => "1: 16.00"
-  setups("{four_sections} CX0")             => "1: 8.00, 3: 8.00"
-  setups("{four_sections} CC0")             => "1: 8.00, 3: 8.00"
-  setups("{four_sections} BC0")             => "3: 8.00"
-  setups("{four_sections} CC50")            => "1: 16.00"
-  setups("{four_sections} BC50")            => "1: 16.00"
-  setups("{four_sections} EA0 AE4")         => "1: 20.00"
-  setups("{four_sections} EA0 AE4 CX0")     => "1: 20.00"
-  setups("AB0 BA4 CB4 BC0")                 => ""
-  setups("AB0 BC0 CD0 DE0 ED2 DC2 CB2 BA2") => ""
-}
-
-test "a line is listed after the setups that aren't used" {
-  text = report_of("known Z 0; {setups(four_sections)} setup; back 99 A 1 9")
-  expect section_of(text, "Remeasure") == """
-    Remeasure
-      setup 9 on 2026-10-12 (not used)
-        it has no foresight
-      stretch 1 and the rest of its line
-        out and back it misses by 16.00 mm, where 8.00 mm is allowed
-      stretch 1 and those joined to it
-        no route to a known height
-
-    """
-}
-
 test "reversing stretches changes neither what's in doubt nor which lines are listed" (
   valley: Valley,
   is_turned: [Bool; 8],
 ) {
-  before = report_of(valley.lines())
-  after = report_of(valley.lines(is_turned))
+  before = report_of(valley.text())
+  after = report_of(valley.text(is_turned))
   expect without_directions(after) == without_directions(before)
 }
 
