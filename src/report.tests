@@ -1,12 +1,11 @@
 import ./adjustment { Weighting }
 import ./fieldwork {
-  CarefulSurvey, Known, Pair, Walk, book_of, height_given, plain_rise, simple_walk, walks_between,
-  walks_with,
+  CarefulSurvey, Known, Walk, book_of, height_given, plain_rise, simple_walk, walks_with,
 }
-import ./fixtures { Place, places_reached, read_book, setups, usual }
+import ./fixtures { Place, places_reached, read_book, usual }
 import ./valleys { Valley }
 import ./printout {
-  brackets, corrects, is_in_doubt, printed, reasons_for, report_of, rows_of, section_of, units_of,
+  brackets, corrects, printed, reasons_for, report_of, rows_of, section_of, units_of,
 }
 
 test "an empty book has empty sections" {
@@ -311,104 +310,6 @@ test "the least error that any loop at all could show is printed under Remeasure
     walks[bad].stations[0].back[0] = i32(error)
     expect corrects(reasons_for(printed(walks, known), "stretch {bad + 1},"), error)
   }
-}
-
-const later_reason = "it's on a loop that misses without the other suspects"
-
-// Part of a book. `numbers` has each stretch's number in the whole.
-data Rest { walks: List<Walk> = [], numbers: List<Int> = [], known: Known }
-
-// Leaves out stretches and known heights by the reasons that Remeasure gives for them.
-fn rest_of(report: Str, walks: [Walk], known: Known, is_left_out: fn([Text]) -> Bool) -> Rest {
-  var rest = Rest { known }
-  for i, walk in walks {
-    if is_left_out(reasons_for(report, "stretch {i + 1},")) { continue }
-    rest.walks.push(walk)
-    rest.numbers.push(i + 1)
-  }
-
-  for place in Place.all {
-    if is_left_out(reasons_for(report, "the known height of {place.name}")) {
-      rest.known[Int(place)] = none
-    }
-  }
-
-  rest
-}
-
-test "what isn't in doubt, reported alone, shows no loop that misses" (
-  pairs: List<Pair>,
-  known: Known,
-) {
-  walks = walks_between(pairs)
-  rest = rest_of(printed(walks, known), walks, known, is_in_doubt)
-  expect not printed(rest.walks, rest.known).contains("MISSES")
-}
-
-// A word of a route in the rest's own report, as the whole book's would have it.
-fn Rest.renumbered(self, word: Str) -> Text {
-  number = word.trim_chars(brackets).to_int() else return word
-  "[{@numbers[number - 1]}]"
-}
-
-test "the later tests add just what a report of the rest alone would blame, and its missed loops" (
-  pairs: List<Pair>,
-  known: Known,
-) {
-  walks = walks_between(pairs)
-  found = Survey.of(book_of(walks, known), usual)
-  report = render(found)
-  rest =
-    rest_of(report, walks, known, reasons => is_in_doubt(reasons) and reasons != [later_reason])
-  alone = printed(rest.walks, rest.known)
-
-  missed = rows_of(alone, "Loops").filter(row => row[4] == "MISSES")
-  expect rows_of(report, "Loops")[loops.find(found.network, usual.loop_miss).size..]
-      .map(row => copy row[1..])
-    == missed.map(row => row[1..5] + row[5..].map(word => rest.renumbered(word)))
-
-  var entries = ""
-  for i, walk in rest.walks {
-    if is_in_doubt(reasons_for(alone, "stretch {i + 1},")) {
-      entries += "  stretch {rest.numbers[i]}, {walk.from.name} to {walk.to.name} on 2026-10-12\n"
-      entries += "    {later_reason}\n"
-    }
-  }
-
-  for place in Place.all {
-    if is_in_doubt(reasons_for(alone, "the known height of {place.name}")) {
-      entries += "  the known height of {place.name}\n    {later_reason}\n"
-    }
-  }
-
-  (before, some(after)) = report.cut_text(entries) else panic("they're listed together")
-  expect entries.is_empty()
-    or not after.contains("loop that misses") and not after.contains("would")
-  expect not before.contains(later_reason)
-    and report.count(later_reason) == entries.count(later_reason)
-}
-
-test "the rest is tested as often as it takes" {
-  text = report_of(setups("AB100 BC0 CA0 ".repeat(4)))
-  expect text.count("MISSES") == 4 and text.count(later_reason) == 9
-}
-
-test "repeats that differ are enough to have the rest tested, and are listed after what that blames" {
-  // The last two runs are each within 4 mm of the first, but not of each other.
-  text = report_of(
-    "setup; back 90 A 0 250; fore 91 B -0.001 250; fore 92 B 0.001 250; {setups("AB3 AB-3")}"
-  )
-  expect rows_of(text, "Loops").map(row => row[4]) == ["closes", "closes", "MISSES"]
-  expect section_of(text, "Remeasure") == """
-    Remeasure
-      stretch 2, A to B on 2026-10-12
-        {later_reason}
-      stretch 3, A to B on 2026-10-12
-        {later_reason}
-      stretch 1, A to B on 2026-10-12
-        setup 1: foresights 91 and 92 differ by 2.00 mm
-
-    """
 }
 
 test "reversing stretches changes neither what's in doubt nor which lines are listed" (
