@@ -1,8 +1,9 @@
 // Helpers that print a book's report, and read it back.
+import ./adjustment { Adjustment, Weighting }
 import ./fieldwork { Known, Walk, book_of }
 import ./fixtures { read_book, usual }
 import ./loops
-import ./report { render }
+import ./report { render, render_adjusted }
 import ./survey { Survey }
 
 pub fn report_of(text: Str) -> Text {
@@ -11,6 +12,11 @@ pub fn report_of(text: Str) -> Text {
 
 pub fn printed(walks: [Walk], known: Known, loop_miss: loops.Tolerance = usual.loop_miss) -> Text {
   render(Survey.of(book_of(walks, known), survey.Tolerances { ..usual, loop_miss }))
+}
+
+pub fn printed_adjustment(walks: [Walk], known: Known, weighting: Weighting) -> Text {
+  found = Survey.of(book_of(walks, known), usual)
+  render_adjusted(found, Adjustment.of(found.network, found.trusts(), weighting))
 }
 
 pub fn section_of(report: Str, title: Str) -> Text {

@@ -3,9 +3,15 @@ import server/scenarios {
   CommandResult, check_all_or_nothing, check_concurrent, read_file, read_file_bytes, run_command,
   write_file,
 }
+import ./adjustment { Adjustment, Weighting }
 import ./field_notes { one_setup, spreadsheet_csv, triangle }
+import ./fieldwork { CarefulSurvey, book_of, walks_with }
+import ./fixtures { usual }
 import ./main { pack_book, refusal, save_failure, with_tool }
 import ./packed { Packed }
+import ./printout { rows_of }
+import ./report { render_adjusted, render_csv }
+import ./survey { Survey }
 import ./transcript
 
 const ridge = """
@@ -82,6 +88,23 @@ test "adjust saves the heights that it prints, by length or by setups" with scen
       == CommandResult { stdout: by_setups }
     expect read_file("heights.csv") == ridge_csv.replace("3443.25048", "3443.25040")
   })
+}
+
+test "the CSV has just the printed markers, heights and statuses, in their order" (
+  work: CarefulSurvey,
+  blunder: (u8, i16)?,
+  weighting: Weighting,
+) {
+  book = book_of(walks_with(work, blunder), work.known())
+  found = Survey.of(book, usual)
+  adjusted = Adjustment.of(found.network, found.trusts(), weighting)
+  var expected = "marker,height_m,status\n"
+  for row in rows_of(render_adjusted(found, adjusted), "Adjusted heights") {
+    height = if row[2] == "unknown" { "" } else { row[1] }
+    expected += "{row[0]},{height},{row[2]}\n"
+  }
+
+  expect render_csv(found.network, adjusted) == expected
 }
 
 test "old saved heights are replaced, even when there's something to remeasure" with scenarios {

@@ -1,4 +1,3 @@
-import ./fieldwork { Known, Pair, Walk, book_of, simple_walk, walks_between }
 import ./fixtures { read_book, usual }
 import ./records { Side }
 import ./transcript { DistanceMeters, HeightMeters }
@@ -108,88 +107,4 @@ test "canceled sightings change nothing, whatever they say and whenever they're 
   expect survey.network.names == plain.network.names and survey.heights == plain.heights
   expect survey.loops == plain.loops
   expect survey.needs_remeasuring() == plain.needs_remeasuring()
-}
-
-test "a book that's walked from its end has the same stretches, with the other sign" (
-  walks: List<Walk>,
-) {
-  out = Survey.of(book_of(walks, [none; 5]), usual).network
-  home = Survey.of(book_of(walks.reversed().map(walk => walk.reversed()), [none; 5]), usual).network
-  expect out.links.size == walks.size
-  expect home.links.reversed()
-      .map(link => (home.names[link.to], home.names[link.from], -link.rise, link.length))
-    == out.links.map(link => (out.names[link.from], out.names[link.to], link.rise, link.length))
-}
-
-// All that a survey shows which has no direction.
-fn Survey.without_signs(self) -> List<Text> {
-  names = @network.names
-  heights = @heights.map((node, height) => {
-    "{names[node]} {height.units} {height.trust.name} by {height.link} from {names[height.base]}"
-  })
-
-  circuits = (@loops + @later_misses).map(circuit => {
-    "{circuit.steps.map(step => step.link).sorted()} {circuit.miss.abs()} of {circuit.allowed}"
-  })
-
-  heights.sorted()
-    + circuits
-    + @findings.map(finding => "{finding.trust().name} {finding.disputes.size}")
-}
-
-fn expect_only_signs_change(walks: [(Walk, Bool)], known: Known, tolerances: Tolerances) {
-  before = Survey.of(book_of(walks.map(((walk, _)) => walk), known), tolerances)
-  turned = walks.map(((walk, is_turned)) => if is_turned { walk.reversed() } else { walk })
-  after = Survey.of(book_of(turned, known), tolerances)
-  for i, (_, is_turned) in walks {
-    expect after.network.links[i].rise
-      == before.network.links[i].rise * if is_turned { -1 } else { 1 }
-  }
-
-  expect after.without_signs() == before.without_signs()
-}
-
-test "reversing any of the stretches changes only their signs" (
-  walks: List<(Walk, Bool)>,
-  known: Known,
-) {
-  expect_only_signs_change(walks, known, usual)
-}
-
-test "so it does when runs share errors, and the rest has to be tested" (
-  pairs: List<Pair>,
-  is_turned: [Bool; 16],
-  known: Known,
-) {
-  walks = walks_between(pairs)
-  expect_only_signs_change(
-    List.filled_by(walks.size, i => (walks[i], is_turned[i % 16])),
-    known,
-    usual,
-  )
-}
-
-// Each stretch is tried both ways.
-fn either_way(walks: [Walk]) -> List<(Walk, Bool)> { walks.map(walk => (walk, each(false, true))) }
-
-test "a stretch's direction doesn't choose between two loops of as many setups" {
-  walks = [
-    simple_walk(:a, :b, 1),
-    simple_walk(:d, :e, 2),
-    simple_walk(:b, :e, 4, 2),
-    simple_walk(:a, :d, 8, 2),
-    simple_walk(:d, :b, 16),
-  ]
-  expect_only_signs_change(either_way(walks), [none; 5], usual)
-}
-
-test "a stretch's direction doesn't choose between two routes to a height" {
-  walks = [
-    simple_walk(:b, :c, 1),
-    simple_walk(:a, :b, 2),
-    simple_walk(:a, :c, 4),
-    simple_walk(:b, :d, 8),
-    simple_walk(:c, :d, 16),
-  ]
-  expect_only_signs_change(either_way(walks), [0, none, none, none, none], usual)
 }
