@@ -51,7 +51,7 @@ fn heights_from(
 
 fn walks_of(trips: [Trip]) -> List<(Walk, Trust)> { trips.map(trip => (trip.walk(), trip.trust)) }
 
-// A plain version of the ticket's rules.
+// A plain version of README.md's rules for `adjust`.
 fn expect_as_specified(trips: [Trip], benchmarks: Benchmarks, weighting: Weighting) {
   var held = Map<Place, Int>()
   for place in Place.all {
@@ -113,7 +113,7 @@ test "heights, statuses, corrections and the fit are those of a plain version" (
 
 const only_a: Benchmarks = [(100_000, :checked), none, none, none, none]
 
-test "so they are with one known height and few stretches, on which many heights hang" (
+test "an adjustment matches a plain version with one known height and few stretches" (
   trips: [Trip; 6],
   weighting: Weighting,
 ) {

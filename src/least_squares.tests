@@ -58,14 +58,17 @@ test "heights are the exact ones, rounded, however great the rises and unequal t
   )
 }
 
-test "so they are when the first guess is too far off to bound" {
+test "heights are the exact ones, rounded, when the first guess is too far off to bound" {
   expect_exact(
     [(0, 0, 1), (0, 0, 61_191), (0, 0, 1), (0, 0, 2)],
     [(:e, :c, 602_903_733_227_969, 1)],
   )
 }
 
-test "so they are when many are halfway" (first: [(u8, i8); 4], others: List<(Place, Place, i8)>) {
+test "heights are the exact ones, rounded, when many are halfway" (
+  first: [(u8, i8); 4],
+  others: List<(Place, Place, i8)>,
+) {
   expect_exact(
     first.map(((earlier, rise)) => (earlier, Int(rise), Variance(3))),
     others.map(((from, to, rise)) => (from, to, Int(rise), Variance(3))),

@@ -14,7 +14,7 @@ test "a loop's miss is the sum of its rises, whichever way each was measured" {
   expect misses([(:a, :a, 7)]) == [7]
 }
 
-test "a line between known heights is a loop" {
+test "a route between known heights is a loop" {
   expect misses([(:a, :b, 60_000), (:b, :c, 40_005)], "known a 10; known c 11") == [5]
 }
 

@@ -40,7 +40,7 @@ test "the shifts of any network are found from its loads" (joints: List<Joint>) 
   expect_solved(edges, [0.0] + joints.map(joint => F64(joint.shift)))
 }
 
-test "so are those of a network in which every pair is joined" {
+test "the shifts are found in a network in which every pair is joined" {
   var edges = List<Edge>()
   for from in 0..30 {
     for to in 0..from {

@@ -48,7 +48,7 @@ test "a line that begins with the word damaged is refused, wherever it is" {
   }
 }
 
-test "that word means nothing anywhere else" {
+test "the word damaged means nothing unless it begins a line" {
   text = "known damaged 1.00000\nback 1 damaged 1.00000 9.00\nfore 2 ~damaged 1.00000 9.00\n"
   expect format(parse("# damaged\n#damaged\n{text}setup # damaged")) == "{text}setup\n"
   expect parse("damaged-staff") fails BadLine { mistake: :bad_record, .. }
@@ -88,7 +88,7 @@ test "however lines end, all of their records are read or the text is refused" (
   expect_all_or_none(lines)
 }
 
-test "that holds for every pair of lines" {
+test "however two lines end, both of their records are read or the text is refused" {
   expect_all_or_none(List.filled_by(2, _ => Line {
     record: if each(false, true) { Record.setup } else { none },
     has_comment: each(false, true),
