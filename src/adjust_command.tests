@@ -1,6 +1,6 @@
 // `adjust`, from its command line to its output and exit code. saved_heights.tests has --csv.
 import server/scenarios { CommandResult, read_file_bytes, run_command, write_file }
-import ./field_notes { one_setup, there_and_back }
+import ./field_notes { one_setup, pass_remeasure, there_and_back, to_the_pass }
 import ./main { pack_book, refusal, unreached_warning, with_tool }
 
 test "adjust shares out each miss, by length or by setups" with scenarios {
@@ -234,6 +234,32 @@ test "adjust takes the repeat tolerance, and doesn't count a canceled setup" wit
     expect strict.exit_code == 1 and strict.stdout.contains("2861.50000  unchecked\n")
     lenient = run_command("adjust book --by-setups --repeat-tolerance 1")
     expect lenient.exit_code == 0 and lenient.stdout.contains("2861.49983  adjusted\n")
+  })
+}
+
+test "adjust keeps a run whose return is bad, if another loop shows which is which" with scenarios {
+  with_tool(() => {
+    pack_book(to_the_pass)
+    tables = """
+      Adjusted heights
+        marker   height m  status
+        A       100.00000  held
+        B       100.99967  adjusted
+        C       103.00000  held
+
+      Corrections
+        stretch  from  to    rise m  correction mm  use
+        1        A     B   +1.00000          -0.33  used
+        2        B     A   -0.99000          -9.67  left out
+        3        B     C   +2.00100          -0.67  used
+
+      Fit
+        0.58 mm in 1 setup, with 1 spare
+
+
+      """
+    expect run_command("adjust book --by-setups")
+      == CommandResult { exit_code: 1, stdout: tables + pass_remeasure }
   })
 }
 

@@ -85,3 +85,55 @@ pub const drifting_line = """
 
 // Saved heights, as a spreadsheet might write them back.
 pub const spreadsheet_csv = "\u{feff}marker,height_m,status\r\nOLD1,1.00000,adjusted\r\n"
+
+// It has a misread repeat, a setup that was done again, a run left overnight and half a setup.
+pub const to_the_pass = """
+  # From the lodge to the pass
+  day 2026-11-02
+  known A 100
+  known C 103
+  setup
+  back 1 A 1.5 250
+  fore 2 B 0.5 250
+  setup
+  back 3 B 0.5 250
+  back 4 B 0.52 250   # read again
+  fore 5 A 1.5 250
+
+  setup
+  back 6 B 1.5 125
+  fore 7 ~T 0.5 125
+  setup
+  back 8 ~T 9 125
+  cancel 8
+  setup
+  back 9 ~T 1.5 125
+  fore 10 C 0.499 125
+  setup
+  back 11 C 1.2 20
+  fore 12 ~T 0.7 20
+  day 2026-11-03
+  setup
+  back 13 ~T 1.1 20
+  fore 14 D 0.6 20
+  setup
+  back 15 D 1 20
+
+  """
+
+// Remeasure, as both `report` and `adjust` print it for that book.
+pub const pass_remeasure = """
+  Remeasure
+    stretch 2, B to A on 2026-11-02
+      its loops would close if its rise were 6.00 to 14.00 mm lower
+      setup 2: backsights 3 and 4 differ by 20.00 mm, and sighting 4 would explain the miss
+    setup 6, C to ~T on 2026-11-02 (not used)
+      ~T is temporary, and no usable setup just after it that day goes on from there
+    setup 7, ~T to D on 2026-11-03 (not used)
+      ~T is temporary, and no usable setup just before it that day leads there
+    setup 8 on 2026-11-03 (not used)
+      it has no foresight
+
+  """
+
+pub const number_used_twice = "day 2026-11-04\nsetup\nback 1 A 1.5 20\nfore 1 B 0.5 20\n"

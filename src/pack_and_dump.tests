@@ -2,8 +2,8 @@
 import server/scenarios {
   CommandResult, check_all_or_nothing, check_concurrent, read_file_bytes, run_command, write_file,
 }
-import ./field_notes { one_setup }
-import ./main { pack_book, refusal, with_tool }
+import ./field_notes { number_used_twice, one_setup, to_the_pass }
+import ./main { pack_book, refusal, save_failure, with_tool }
 import ./packed { Packed }
 import ./records { Record }
 import ./transcript
@@ -30,6 +30,49 @@ test "a book is never overwritten" with scenarios {
     expect run_command("pack in -o book") == CommandResult {}
     expect run_command("pack other -o book").exit_code == 3
     expect run_command("dump book").stdout == one_setup
+  })
+}
+
+test "a pack to a taken name says so, and the book still dumps all of its records" with scenarios {
+  with_tool(() => {
+    pack_book(to_the_pass)
+    before = read_file_bytes("book")
+    write_file("twice", number_used_twice)
+    expect run_command("pack twice --out book") == save_failure("book: it already exists")
+    expect read_file_bytes("book") == before
+
+    stdout = """
+      day 2026-11-02
+      known A 100.00000
+      known C 103.00000
+      setup
+      back 1 A 1.50000 250.00
+      fore 2 B 0.50000 250.00
+      setup
+      back 3 B 0.50000 250.00
+      back 4 B 0.52000 250.00
+      fore 5 A 1.50000 250.00
+      setup
+      back 6 B 1.50000 125.00
+      fore 7 ~T 0.50000 125.00
+      setup
+      back 8 ~T 9.00000 125.00
+      cancel 8
+      setup
+      back 9 ~T 1.50000 125.00
+      fore 10 C 0.49900 125.00
+      setup
+      back 11 C 1.20000 20.00
+      fore 12 ~T 0.70000 20.00
+      day 2026-11-03
+      setup
+      back 13 ~T 1.10000 20.00
+      fore 14 D 0.60000 20.00
+      setup
+      back 15 D 1.00000 20.00
+
+      """
+    expect run_command("dump book") == CommandResult { stdout }
   })
 }
 
