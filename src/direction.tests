@@ -26,7 +26,7 @@ fn without_signs(survey: Survey) -> List<Text> {
     "{names[node]} {height.units} {height.trust.name} by {height.link} from {names[height.base]}"
   })
 
-  circuits = (survey.loops + survey.later_misses).map(circuit => {
+  circuits = (survey.whole_book_loops + survey.retest_misses).map(circuit => {
     "{circuit.steps.map(step => step.link).sorted()} {circuit.miss.abs()} of {circuit.allowed}"
   })
 

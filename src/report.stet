@@ -6,7 +6,7 @@ import ./loops { Loop }
 import ./network { Network, Source, datum }
 import ./stretches { FlawedSetup, Run }
 import ./survey { Dispute, Finding, Survey }
-import ./suspects { ErrorRange, Verdict }
+import ./suspects { ErrorRange }
 import ./transcript { DistanceMeters, HeightMeters }
 
 // The last place is one instrument unit.
@@ -105,8 +105,8 @@ fn loops_table(survey: Survey) -> Text {
   var rows: List<List<Text>> = [
     ["loop", "length m", "miss mm", "allowed mm", "result", "route [stretch]"],
   ]
-  for circuit in survey.loops { rows.push(loop_row(rows.size, survey.network, circuit)) }
-  for circuit in survey.later_misses { rows.push(loop_row(rows.size, survey.network, circuit)) }
+  for circuit in survey.whole_book_loops { rows.push(loop_row(rows.size, survey.network, circuit)) }
+  for circuit in survey.retest_misses { rows.push(loop_row(rows.size, survey.network, circuit)) }
   table_text(rows, [:left, :right, :right, :right])
 }
 
@@ -196,17 +196,29 @@ fn due_links(findings: [Finding]) -> List<Int> {
   due = List
     .filled_by(findings.size, link => link)
     .filter(link => findings[link].trust() is not :checked)
-  due.sorted_by(link => rank(findings[link]))
+  due.sorted_by(link => Int(urgency(findings[link])))
 }
 
-// The strongest evidence of a bad reading comes first.
-fn rank(finding: Finding) -> Int {
-  if finding.disputes.any(dispute => dispute.culprit is not none) { return 0 }
+// Why a link is listed. The strongest evidence of a bad reading comes first.
+type Urgency =
+  | culprit_named
+  | explains_misses
+  | among_several
+  | fails_retest
+  | repeats_differ
+  | on_no_loop
+
+fn urgency(finding: Finding) -> Urgency {
+  if finding.disputes.any(dispute => dispute.culprit is not none) { return :culprit_named }
+  if finding.fails_retest { return :fails_retest }
   match finding.verdict {
-    :explains_misses(_) => 1
-    :among_several => 2
-    :among_the_rest => 3
-    :cleared | :on_no_loop => if finding.disputes.is_empty() { 5 } else { 4 }
+    :explains_misses(_) => :explains_misses
+    :among_several => :among_several
+    :cleared | :on_no_loop => if finding.disputes.is_empty() {
+      :on_no_loop
+    } else {
+      :repeats_differ
+    }
   }
 }
 
@@ -222,17 +234,20 @@ fn link_entry(network: Network, link: Size, finding: Finding) -> Text {
   }
 
   var reasons = List<Text>()
-  if verdict_text(finding.verdict, source) is some(reason) { reasons.push(reason) }
+  if loops_reason(finding, source) is some(reason) { reasons.push(reason) }
   entry(heading, reasons + finding.disputes.map(dispute_text))
 }
 
-fn verdict_text(verdict: Verdict, source: Source) -> Text? {
-  match verdict {
+fn loops_reason(finding: Finding, source: Source) -> Text? {
+  if finding.fails_retest {
+    return "it's on a loop that misses without the other suspects"
+  }
+
+  match finding.verdict {
     :cleared => none
     :on_no_loop => "no loop checks it"
     :explains_misses(errors) => "its loops would close if {correction_text(errors, source)}"
     :among_several => "it's on a loop that misses, and no single error explains the misses there"
-    :among_the_rest => "it's on a loop that misses without the other suspects"
   }
 }
 

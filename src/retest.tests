@@ -8,11 +8,11 @@ import ./printout { brackets, is_in_doubt, printed, reasons_for, report_of, rows
 import ./report { render }
 import ./survey { Survey }
 
-const later_reason = "it's on a loop that misses without the other suspects"
+const retest_reason = "it's on a loop that misses without the other suspects"
 
 test "the rest is tested as often as it takes" {
   text = report_of(setups("AB100 BC0 CA0 ".repeat(4)))
-  expect text.count("MISSES") == 4 and text.count(later_reason) == 9
+  expect text.count("MISSES") == 4 and text.count(retest_reason) == 9
 }
 
 test "repeats that differ are enough to have the rest tested, and are listed after what that blames" {
@@ -24,9 +24,9 @@ test "repeats that differ are enough to have the rest tested, and are listed aft
   expect section_of(text, "Remeasure") == """
     Remeasure
       stretch 2, A to B on 2026-10-12
-        {later_reason}
+        {retest_reason}
       stretch 3, A to B on 2026-10-12
-        {later_reason}
+        {retest_reason}
       stretch 1, A to B on 2026-10-12
         setup 1: foresights 91 and 92 differ by 2.00 mm
 
@@ -77,7 +77,7 @@ test "testing the rest adds just what a report of the rest alone would blame, an
   found = Survey.of(book_of(walks, known), usual)
   report = render(found)
   rest =
-    rest_of(report, walks, known, reasons => is_in_doubt(reasons) and reasons != [later_reason])
+    rest_of(report, walks, known, reasons => is_in_doubt(reasons) and reasons != [retest_reason])
   alone = printed(rest.walks, rest.known)
 
   missed = rows_of(alone, "Loops").filter(row => row[4] == "MISSES")
@@ -89,21 +89,21 @@ test "testing the rest adds just what a report of the rest alone would blame, an
   for i, walk in rest.walks {
     if is_in_doubt(reasons_for(alone, "stretch {i + 1},")) {
       entries += "  stretch {rest.numbers[i]}, {walk.from.name} to {walk.to.name} on 2026-10-12\n"
-      entries += "    {later_reason}\n"
+      entries += "    {retest_reason}\n"
     }
   }
 
   for place in Place.all {
     if is_in_doubt(reasons_for(alone, "the known height of {place.name}")) {
-      entries += "  the known height of {place.name}\n    {later_reason}\n"
+      entries += "  the known height of {place.name}\n    {retest_reason}\n"
     }
   }
 
   (before, some(after)) = report.cut_text(entries) else panic("they're listed together")
   expect entries.is_empty()
     or not after.contains("loop that misses") and not after.contains("would")
-  expect not before.contains(later_reason)
-    and report.count(later_reason) == entries.count(later_reason)
+  expect not before.contains(retest_reason)
+    and report.count(retest_reason) == entries.count(retest_reason)
 }
 
 test "returns that miss as their outward runs do are in doubt too" with scenarios {

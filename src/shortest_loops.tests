@@ -64,13 +64,14 @@ test "each stretch and known height is listed on the shortest loop that it could
   found = Survey.of(book_of(walks, known), usual)
   spans = spans_of(walks, known)
   for link in 0..spans.size {
-    through = found.loops.filter(circuit => circuit.steps.any(step => step.link == link))
+    through = found.whole_book_loops.filter(circuit => circuit.steps.any(step => step.link == link))
     expect through.map(circuit => circuit.length).min() == shortest_loop_through(spans, link)
   }
 
   // None is listed twice.
-  expect Set.of(found.loops.map(circuit => circuit.steps.map(step => step.link).sorted())).size
-    == found.loops.size
+  expect Set.of(
+    found.whole_book_loops.map(circuit => circuit.steps.map(step => step.link).sorted())
+  ).size == found.whole_book_loops.size
 }
 
 test "the least error that any loop at all could show is printed under Remeasure" (

@@ -16,22 +16,25 @@ pub data Tolerances { loop_miss: Tolerance, repeat_spread: Tolerance }
 pub data Dispute { setup_number: Int, lowest: Sighting, highest: Sighting, culprit: u32? }
 
 // What the loops and the repeated sightings say about one link.
-pub data Finding { verdict: Verdict, disputes: List<Dispute> }
+pub data Finding {
+  verdict: Verdict,  // By the loops of the whole book.
+  disputes: List<Dispute>,
+  fails_retest: Bool = false,  // It's blamed only once the other suspects are left out.
+}
+
+pub fn Finding.is_in_doubt(self) -> Bool {
+  @verdict.is_blamed() or @fails_retest or not @disputes.is_empty()
+}
 
 pub fn Finding.trust(self) -> Trust {
-  if not @disputes.is_empty() { return :doubtful }
-  match @verdict {
-    :cleared => :checked
-    :on_no_loop => :unchecked
-    :explains_misses(_) | :among_several | :among_the_rest => :doubtful
-  }
+  if @is_in_doubt() { :doubtful } else if @verdict is :on_no_loop { :unchecked } else { :checked }
 }
 
 pub data Survey {
   network: Network,
-  findings: List<Finding>,  // One for each link.
-  loops: List<Loop>,
-  later_misses: List<Loop>,  // The loops that miss once the suspects are left out.
+  findings: List<Finding>,       // One for each link.
+  whole_book_loops: List<Loop>,  // They come first under Loops,
+  retest_misses: List<Loop>,     // and then these, which miss once the suspects are left out.
   heights: Map<Node, Height>,
   loose: List<Run>,
   flawed: List<FlawedSetup>,
@@ -41,9 +44,9 @@ pub data Survey {
 
 pub fn Survey.of(book: Book, tolerances: Tolerances) -> Survey {
   claim result.findings.size == result.network.links.size
-  claim every circuit in result.loops { circuit.is_in(result.network) }
-  claim every circuit in result.loops { circuit.is_held_to(tolerances.loop_miss) }
-  claim every circuit in result.later_misses {
+  claim every circuit in result.whole_book_loops { circuit.is_in(result.network) }
+  claim every circuit in result.whole_book_loops { circuit.is_held_to(tolerances.loop_miss) }
+  claim every circuit in result.retest_misses {
     circuit.is_in(result.network) and circuit.is_held_to(tolerances.loop_miss)
   }
 
@@ -81,7 +84,7 @@ pub fn Survey.of(book: Book, tolerances: Tolerances) -> Survey {
   // One bad link is never trusted.
   claim every bad, finding in result.findings {
     every error: Int {
-      if is_only_cause(result.loops, bad, error) {
+      if is_only_cause(result.whole_book_loops, bad, error) {
         finding.trust() is :doubtful
           and finding.verdict is :explains_misses(range)
           and range.has(error)
@@ -92,7 +95,7 @@ pub fn Survey.of(book: Book, tolerances: Tolerances) -> Survey {
   // If anything is in doubt, the rest has no loop that misses, as a book of its own.
   claim if any finding in result.findings { finding.trust() is :doubtful } {
     every circuit in loops.find(
-      result.network.only(beyond_doubt(result.findings)),
+      result.network.only(links_not_in_doubt(result.findings)),
       tolerances.loop_miss,
     ) {
       -circuit.allowed <= circuit.miss <= circuit.allowed
@@ -106,15 +109,15 @@ pub fn Survey.of(book: Book, tolerances: Tolerances) -> Survey {
 
   stretches.Linked { stretches: measured, loose, flawed } = stretches.link(book.setups)
   network = Network.of(measured, book.known)
-  circuits = loops.find(network, tolerances.loop_miss)
-  verdicts = suspects.judge(network.links.size, circuits)
+  whole_book_loops = loops.find(network, tolerances.loop_miss)
+  verdicts = suspects.judge(network.links.size, whole_book_loops)
   var findings = List.filled_by(
     verdicts.size,
     i => examine(network.links[i], verdicts[i], tolerances.repeat_spread),
   )
-  later_misses = test_the_rest(network, edit findings, tolerances.loop_miss)
+  retest_misses = test_the_rest(network, edit findings, tolerances.loop_miss)
   carried = heights.carry(network, findings.map(finding => finding.trust()))
-  missed_lines = lines.missed(network, beyond_doubt(findings), tolerances.loop_miss)
+  missed_lines = lines.missed(network, links_not_in_doubt(findings), tolerances.loop_miss)
 
   // A crew that gives no known height may only be checking its loops.
   unanchored = if book.known.is_empty() {
@@ -126,8 +129,8 @@ pub fn Survey.of(book: Book, tolerances: Tolerances) -> Survey {
   Survey {
     network,
     findings,
-    loops: circuits,
-    later_misses,
+    whole_book_loops,
+    retest_misses,
     heights: carried,
     loose,
     flawed,
@@ -146,19 +149,20 @@ fn test_the_rest(network: Network, edit findings: [Finding], tolerance: Toleranc
   }
 
   claim if any finding in findings { finding.trust() is :doubtful } {
-    loops.find(network.only(beyond_doubt(findings)), tolerance).all(circuit => circuit.closes())
+    loops.find(network.only(links_not_in_doubt(findings)), tolerance)
+      .all(circuit => circuit.closes())
   }
 
   var missed = List<Loop>()
   loop {
-    rest = beyond_doubt(findings)
+    rest = links_not_in_doubt(findings)
     if rest.size == findings.size { return missed }
     circuits = loops.find(network.only(rest), tolerance)
     if circuits.all(circuit => circuit.closes()) { return missed }
 
     // Every missed loop has a suspect, so there's less to test each time.
     for i, verdict in suspects.judge(rest.size, circuits) {
-      if verdict.is_blamed() { findings[rest[i]].verdict = :among_the_rest }
+      if verdict.is_blamed() { findings[rest[i]].fails_retest = true }
     }
 
     for circuit in circuits {
@@ -169,17 +173,15 @@ fn test_the_rest(network: Network, edit findings: [Finding], tolerance: Toleranc
   }
 }
 
-// The links that aren't in doubt, in order.
-fn beyond_doubt(findings: [Finding]) -> List<Size> {
+// They're in order, and include those that no loop checks.
+fn links_not_in_doubt(findings: [Finding]) -> List<Size> {
   claim every link in result {
     link < findings.size and findings[link].trust() is not :doubtful
   }
 
   claim every link, finding in findings { finding.trust() is :doubtful or result.has(link) }
 
-  List
-    .filled_by(findings.size, link => Size(link))
-    .filter(link => findings[link].trust() is not :doubtful)
+  List.filled_by(findings.size, link => Size(link)).filter(link => not findings[link].is_in_doubt())
 }
 
 // One for each link.

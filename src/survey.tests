@@ -33,7 +33,7 @@ test "repeats may differ by the tolerance, and no more" {
   disputed = out_and_back("back 3 A 2.00051 30")
   expect disputed.needs_remeasuring()
   expect disputed.findings[0]
-    is Finding { verdict: :cleared, disputes: [Dispute { culprit: none, .. }] }
+    is Finding { verdict: :cleared, disputes: [Dispute { culprit: none, .. }], fails_retest: false }
 }
 
 test "a loop picks out the bad one of two repeats" {
@@ -105,6 +105,6 @@ test "canceled sightings change nothing, whatever they say and whenever they're 
 
   plain = survey_of(shortest)
   expect survey.network.names == plain.network.names and survey.heights == plain.heights
-  expect survey.loops == plain.loops
+  expect survey.whole_book_loops == plain.whole_book_loops
   expect survey.needs_remeasuring() == plain.needs_remeasuring()
 }

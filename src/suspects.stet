@@ -30,12 +30,11 @@ pub type Verdict =
   | on_no_loop
   | cleared
   | explains_misses(ErrorRange)
-  | among_several   // No one link explains its group of missed loops.
-  | among_the_rest  // It's blamed only once the other suspects are left out.
+  | among_several  // No one link explains its group of missed loops.
 
 pub table Verdict.is_blamed(self) -> Bool {
-  :on_no_loop or :cleared                                  => false
-  :explains_misses(_) or :among_several or :among_the_rest => true
+  :on_no_loop or :cleared               => false
+  :explains_misses(_) or :among_several => true
 }
 
 // What the loops through one link say about it.

@@ -10,7 +10,6 @@ table Verdict.letter(self) -> Str {
   :cleared            => "."
   :explains_misses(_) => "X"
   :among_several      => "?"
-  :among_the_rest     => "!"
 }
 
 fn letters(measured: [Measured], known: Str = "") -> Text {
