@@ -2,7 +2,7 @@
 part proofs/adjustment
 
 import graph
-import ./heights { Trust }
+import ./doubt { Trust }
 import ./least_squares { Observation, Variance }
 import ./network { Link, Network, Node, Step, datum }
 

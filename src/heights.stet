@@ -3,10 +3,8 @@
 part proofs/heights
 
 import graph
+import ./doubt { Trust }
 import ./network { Network, Node, Step, datum }
-
-// From best to worst.
-pub type Trust = checked | unchecked | doubtful
 
 // It was carried from `base` over `link`, and has the least trust of any link on its route.
 pub data Height { units: Int, base: Node, link: Size, trust: Trust }

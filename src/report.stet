@@ -1,11 +1,13 @@
 // Lays out a survey for people to read.
 import unicode
 import ./adjustment { Adjustment, Fit }
+import ./disputes { Dispute }
+import ./doubt { Finding }
 import ./lines { Line }
 import ./loops { Loop }
 import ./network { Network, Source, datum }
 import ./stretches { FlawedSetup, Run }
-import ./survey { Dispute, Finding, Survey }
+import ./survey { Survey }
 import ./suspects { ErrorRange }
 import ./transcript { DistanceMeters, HeightMeters }
 

@@ -1,34 +1,16 @@
 // Works out all that a book shows: its stretches, loops and heights, and what to remeasure.
 import graph
 import ./book { Book }
-import ./heights { Height, Trust, are_heights_of }
+import ./doubt { Finding, Trust, links_not_in_doubt }
+import ./heights { Height, are_heights_of }
 import ./lines { Line }
 import ./loops { Loop, Tolerance }
-import ./network { Link, Network, Node, Step }
-import ./records { Sighting }
+import ./network { Network, Node, Step }
 import ./stretches { FlawedSetup, Run }
-import ./suspects { Verdict, is_only_cause }
+import ./suspects { is_only_cause }
 
 // Both are in instrument units.
 pub data Tolerances { loop_miss: Tolerance, repeat_spread: Tolerance }
-
-// Repeated sightings that are too far apart. The culprit is the one that would explain the misses.
-pub data Dispute { setup_number: Int, lowest: Sighting, highest: Sighting, culprit: u32? }
-
-// What the loops and the repeated sightings say about one link.
-pub data Finding {
-  verdict: Verdict,  // By the loops of the whole book.
-  disputes: List<Dispute>,
-  fails_retest: Bool = false,  // It's blamed only once the other suspects are left out.
-}
-
-pub fn Finding.is_in_doubt(self) -> Bool {
-  @verdict.is_blamed() or @fails_retest or not @disputes.is_empty()
-}
-
-pub fn Finding.trust(self) -> Trust {
-  if @is_in_doubt() { :doubtful } else if @verdict is :on_no_loop { :unchecked } else { :checked }
-}
 
 pub data Survey {
   network: Network,
@@ -113,7 +95,7 @@ pub fn Survey.of(book: Book, tolerances: Tolerances) -> Survey {
   verdicts = suspects.judge(network.links.size, whole_book_loops)
   var findings = List.filled_by(
     verdicts.size,
-    i => examine(network.links[i], verdicts[i], tolerances.repeat_spread),
+    i => Finding.of(network.links[i], verdicts[i], tolerances.repeat_spread),
   )
   retest_misses = test_the_rest(network, edit findings, tolerances.loop_miss)
   carried = heights.carry(network, findings.map(finding => finding.trust()))
@@ -173,17 +155,6 @@ fn test_the_rest(network: Network, edit findings: [Finding], tolerance: Toleranc
   }
 }
 
-// They're in order, and include those that no loop checks.
-fn links_not_in_doubt(findings: [Finding]) -> List<Size> {
-  claim every link in result {
-    link < findings.size and findings[link].trust() is not :doubtful
-  }
-
-  claim every link, finding in findings { finding.trust() is :doubtful or result.has(link) }
-
-  List.filled_by(findings.size, link => Size(link)).filter(link => not findings[link].is_in_doubt())
-}
-
 // One for each link.
 pub fn Survey.trusts(self) -> List<Trust> { @findings.map(finding => finding.trust()) }
 
@@ -213,35 +184,4 @@ fn unanchored_groups(network: Network, carried: Map<Node, Height>) -> List<Size>
 
 pub spec fn Survey.has_every_height(self) -> Bool {
   every node in @network.markers() { @heights.has(node) }
-}
-
-fn examine(link: Link, verdict: Verdict, allowed_spread: Tolerance) -> Finding {
-  claim verdict is :on_no_loop or result.verdict == verdict
-
-  :stretch(stretch) = link.source else {
-    // A known height is believed until a loop contradicts it.
-    return Finding {
-      verdict: if verdict is :on_no_loop { :cleared } else { verdict },
-      disputes: [],
-    }
-  }
-
-  var disputes = List<Dispute>()
-  for leg in stretch.legs {
-    for sight in [leg.back, leg.fore] {
-      if sight.spread() <= allowed_spread { continue }
-      lowest = sight.lowest()
-      highest = sight.highest()
-      var culprit: u32? = none
-      for repeat in [lowest, highest] {
-        if verdict is :explains_misses(errors) and errors.has(sight.effect_of(repeat)) {
-          culprit = repeat.number
-        }
-      }
-
-      disputes.push(Dispute { setup_number: leg.setup_number, lowest, highest, culprit })
-    }
-  }
-
-  Finding { verdict, disputes }
 }

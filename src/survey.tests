@@ -1,3 +1,4 @@
+import ./disputes { Dispute }
 import ./fixtures { read_book, usual }
 import ./records { Side }
 import ./transcript { DistanceMeters, HeightMeters }
