@@ -138,7 +138,7 @@ test "Remeasure lists just the lines that miss, before any groups with no known 
   report = render(found)
   entries = plain_line_entries(report)
   expect report.count("its line") == entries.count("its line")
-  groups = found.unanchored.map(link => {
+  groups = found.groups_without_heights.map(link => {
     "  stretch {link + 1} and those joined to it\n    no route to a known height\n"
   })
 

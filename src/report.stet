@@ -188,7 +188,7 @@ fn remeasure_list(survey: Survey) -> Text {
   for run in survey.loose { text += loose_entry(run) }
   for setup in survey.flawed { text += flawed_entry(setup) }
   for line in survey.missed_lines { text += line_entry(line) }
-  for link in survey.unanchored { text += unanchored_entry(link) }
+  for link in survey.groups_without_heights { text += group_entry(link) }
   text
 }
 
@@ -312,7 +312,7 @@ fn line_entry(line: Line) -> Text {
   ])
 }
 
-fn unanchored_entry(link: Size) -> Text {
+fn group_entry(link: Size) -> Text {
   entry("stretch {link + 1} and those joined to it", ["no route to a known height"])
 }
 

@@ -2,7 +2,6 @@ import server/scenarios { CommandResult, run_command }
 import ./field_notes { triangle }
 import ./fieldwork { Known, Pair, Walk, book_of, walks_between }
 import ./fixtures { Place, setups, usual }
-import ./loops
 import ./main { pack_book, with_tool }
 import ./printout { brackets, is_in_doubt, printed, reasons_for, report_of, rows_of, section_of }
 import ./report { render }

@@ -1,11 +1,12 @@
 // Works out all that a book shows: its stretches, loops and heights, and what to remeasure.
-import graph
 import ./book { Book }
 import ./doubt { Finding, Trust, links_not_in_doubt }
+import ./groups
 import ./heights { Height, are_heights_of }
 import ./lines { Line }
 import ./loops { Loop, Tolerance }
-import ./network { Network, Node, Step }
+import ./network { Network, Node }
+import ./retest
 import ./stretches { FlawedSetup, Run }
 import ./suspects { is_only_cause }
 
@@ -21,7 +22,8 @@ pub data Survey {
   loose: List<Run>,
   flawed: List<FlawedSetup>,
   missed_lines: List<Line>,
-  unanchored: List<Size>,  // The first link of each group that has no route to a known height.
+  // The first link of each group that has no route to a known height.
+  groups_without_heights: List<Size>,
 }
 
 pub fn Survey.of(book: Book, tolerances: Tolerances) -> Survey {
@@ -97,15 +99,15 @@ pub fn Survey.of(book: Book, tolerances: Tolerances) -> Survey {
     verdicts.size,
     i => Finding.of(network.links[i], verdicts[i], tolerances.repeat_spread),
   )
-  retest_misses = test_the_rest(network, edit findings, tolerances.loop_miss)
+  retest_misses = retest.test_the_rest(network, edit findings, tolerances.loop_miss)
   carried = heights.carry(network, findings.map(finding => finding.trust()))
   missed_lines = lines.missed(network, links_not_in_doubt(findings), tolerances.loop_miss)
 
   // A crew that gives no known height may only be checking its loops.
-  unanchored = if book.known.is_empty() {
+  groups_without_heights = if book.known.is_empty() {
     List<Size>()
   } else {
-    unanchored_groups(network, carried)
+    groups.without_heights(network, carried)
   }
 
   Survey {
@@ -117,41 +119,7 @@ pub fn Survey.of(book: Book, tolerances: Tolerances) -> Survey {
     loose,
     flawed,
     missed_lines,
-    unanchored,
-  }
-}
-
-// A run and its return can share an error, and then the loops blame only one of them. So this tests
-// the links that aren't in doubt as a book of their own, until no loop misses. It puts what's
-// blamed in doubt, and returns the loops that missed.
-fn test_the_rest(network: Network, edit findings: [Finding], tolerance: Tolerance) -> List<Loop> {
-  claim every circuit in result { circuit.is_in(network) and circuit.is_held_to(tolerance) }
-  claim every link, before in old findings {
-    if before.trust() is :doubtful { findings[link] == before }
-  }
-
-  claim if any finding in findings { finding.trust() is :doubtful } {
-    loops.find(network.only(links_not_in_doubt(findings)), tolerance)
-      .all(circuit => circuit.closes())
-  }
-
-  var missed = List<Loop>()
-  loop {
-    rest = links_not_in_doubt(findings)
-    if rest.size == findings.size { return missed }
-    circuits = loops.find(network.only(rest), tolerance)
-    if circuits.all(circuit => circuit.closes()) { return missed }
-
-    // Every missed loop has a suspect, so there's less to test each time.
-    for i, verdict in suspects.judge(rest.size, circuits) {
-      if verdict.is_blamed() { findings[rest[i]].fails_retest = true }
-    }
-
-    for circuit in circuits {
-      if circuit.closes() { continue }
-      steps = circuit.steps.map(step => Step { ..step, link: rest[step.link] })
-      missed.push(loops.measure(network, steps, tolerance))
-    }
+    groups_without_heights,
   }
 }
 
@@ -163,23 +131,7 @@ pub fn Survey.needs_remeasuring(self) -> Bool {
     or not @loose.is_empty()
     or not @flawed.is_empty()
     or not @missed_lines.is_empty()
-    or not @unanchored.is_empty()
-}
-
-// Groups the links that have no heights by the markers that they share, and returns each group's
-// first link, in order.
-fn unanchored_groups(network: Network, carried: Map<Node, Height>) -> List<Size> {
-  claim result.is_empty() == every link in network.links { carried.has(link.from) }
-
-  var joined = graph.UnionFind.new()
-  for link in network.links { _ = joined.union(link.from, link.to) }
-
-  var first_links = Map<Node, Size>()
-  for index, link in network.links {
-    if not carried.has(link.from) { _ = first_links.get_or_insert(joined.find(link.from), index) }
-  }
-
-  first_links.values()
+    or not @groups_without_heights.is_empty()
 }
 
 pub spec fn Survey.has_every_height(self) -> Bool {

@@ -13,10 +13,11 @@ SECONDS_ALLOWED = 20
 rng = random.Random(8848)
 
 
-def check(shape, stretches, known=(0,), unanchored=0, bad=(), error=10):
+def check(shape, stretches, known=(0,), groups=0, bad=(), error=10):
     """Surveys level ground. Each stretch is two markers' numbers, and takes one setup.
 
-    The stretches whose indexes are in `bad` read `error` meters too high.
+    The stretches whose indexes are in `bad` read `error` meters too high. Remeasure should list
+    `groups` groups that have no route to a known height.
     """
     setups = (
         (f"M{start} {1 + error if i in bad else 1:.5f} 20", f"M{end} 1 20")
@@ -24,8 +25,8 @@ def check(shape, stretches, known=(0,), unanchored=0, bad=(), error=10):
     )
     pack(shape, [f"M{marker} 2860" for marker in known], setups)
     report = subprocess.run([PROGRAM, "report", shape], stdout=subprocess.PIPE, timeout=SECONDS_ALLOWED)
-    assert report.returncode == (1 if unanchored or bad else 0), shape
-    assert report.stdout.count(b"and those joined to it") == unanchored, shape
+    assert report.returncode == (1 if groups or bad else 0), shape
+    assert report.stdout.count(b"and those joined to it") == groups, shape
     return report.stdout
 
 
@@ -66,6 +67,6 @@ for shape, out in {"line": line, "ring": ring}.items():
 check("benchmarks", line, known=shuffled(range(0, SIZE + 1, 2)))
 
 # The known marker is one that no stretch reaches.
-check("unanchored-ring", shuffled(ring), known=[-1], unanchored=1)
-check("unanchored-ring-from-its-end", ring[::-1], known=[-1], unanchored=1)
-check("unanchored-pairs", line[::2] * 2, known=[-1], unanchored=SIZE // 2)
+check("heightless-ring", shuffled(ring), known=[-1], groups=1)
+check("heightless-ring-from-its-end", ring[::-1], known=[-1], groups=1)
+check("heightless-pairs", line[::2] * 2, known=[-1], groups=SIZE // 2)
