@@ -138,7 +138,8 @@ test "Remeasure lists just the lines that miss, before any groups with no known 
   report = render(found)
   entries = plain_line_entries(report)
   expect report.count("its line") == entries.count("its line")
-  groups = found.groups_without_heights.map(link => {
+  groups = found.remeasure.filter_map(entry => {
+    :group_without_heights(link) = entry else return none
     "  stretch {link + 1} and those joined to it\n    no route to a known height\n"
   })
 

@@ -181,51 +181,23 @@ fn fit_text(fit: Fit) -> Text {
 
 fn remeasure_list(survey: Survey) -> Text {
   var text = ""
-  for link in due_links(survey.findings) {
-    text += link_entry(survey.network, link, survey.findings[link])
+  for due in survey.remeasure {
+    text += match due {
+      :link(link) => link_entry(survey.network, link, survey.findings[link])
+      :loose_run(run) => loose_entry(run)
+      :flawed_setup(setup) => flawed_entry(setup)
+      :missed_line(line) => line_entry(line)
+      :group_without_heights(link) => group_entry(link)
+    }
   }
 
-  for run in survey.loose { text += loose_entry(run) }
-  for setup in survey.flawed { text += flawed_entry(setup) }
-  for line in survey.missed_lines { text += line_entry(line) }
-  for link in survey.groups_without_heights { text += group_entry(link) }
   text
 }
 
-fn due_links(findings: [Finding]) -> List<Int> {
-  claim every link, finding in findings { result.has(link) == (finding.trust() is not :checked) }
-
-  due = List
-    .filled_by(findings.size, link => link)
-    .filter(link => findings[link].trust() is not :checked)
-  due.sorted_by(link => Int(urgency(findings[link])))
-}
-
-// Why a link is listed. The strongest evidence of a bad reading comes first.
-type Urgency =
-  | culprit_named
-  | explains_misses
-  | among_several
-  | fails_retest
-  | repeats_differ
-  | on_no_loop
-
-fn urgency(finding: Finding) -> Urgency {
-  if finding.disputes.any(dispute => dispute.culprit is not none) { return :culprit_named }
-  if finding.fails_retest { return :fails_retest }
-  match finding.verdict {
-    :explains_misses(_) => :explains_misses
-    :among_several => :among_several
-    :cleared | :on_no_loop => if finding.disputes.is_empty() {
-      :on_no_loop
-    } else {
-      :repeats_differ
-    }
-  }
-}
-
 fn entry(heading: Str, reasons: [Text]) -> Text {
-  "{heading}\n" + reasons.map(reason => "  {reason}\n").join("")
+  var text = "{heading}\n"
+  for reason in reasons { text.add("  {reason}\n") }
+  text
 }
 
 fn link_entry(network: Network, link: Size, finding: Finding) -> Text {

@@ -3,11 +3,12 @@ import ./book { Book }
 import ./doubt { Finding, Trust, links_not_in_doubt }
 import ./groups
 import ./heights { Height, are_heights_of }
-import ./lines { Line }
+import ./lines
 import ./loops { Loop, Tolerance }
 import ./network { Network, Node }
+import ./remeasure { Entry, flawed_setups_in, loose_runs_in }
 import ./retest
-import ./stretches { FlawedSetup, Run }
+import ./stretches
 import ./suspects { is_only_cause }
 
 // Both are in instrument units.
@@ -19,11 +20,7 @@ pub data Survey {
   whole_book_loops: List<Loop>,  // They come first under Loops,
   retest_misses: List<Loop>,     // and then these, which miss once the suspects are left out.
   heights: Map<Node, Height>,
-  loose: List<Run>,
-  flawed: List<FlawedSetup>,
-  missed_lines: List<Line>,
-  // The first link of each group that has no route to a known height.
-  groups_without_heights: List<Size>,
+  remeasure: List<Entry>,
 }
 
 pub fn Survey.of(book: Book, tolerances: Tolerances) -> Survey {
@@ -40,10 +37,17 @@ pub fn Survey.of(book: Book, tolerances: Tolerances) -> Survey {
     result.findings.map(finding => finding.trust()),
   )
 
-  claim every line in result.missed_lines {
-    line.circuit.is_in(result.network)
-      and line.circuit.is_held_to(tolerances.loop_miss)
-      and not line.circuit.closes()
+  claim every entry in result.remeasure {
+    if entry is :missed_line(line) {
+      line.circuit.is_in(result.network)
+        and line.circuit.is_held_to(tolerances.loop_miss)
+        and not line.circuit.closes()
+    }
+  }
+
+  // Remeasure has just the links that are in doubt, or that no loop checks.
+  claim every link, finding in result.findings {
+    result.remeasure.has(:link(link)) == (finding.trust() is not :checked)
   }
 
   // The network has nothing that isn't in the book, and all of its known heights.
@@ -61,8 +65,8 @@ pub fn Survey.of(book: Book, tolerances: Tolerances) -> Survey {
   // Nothing that was linked is left out.
   claim if stretches.link(book.setups) returns linked {
     result.network.is_from(linked.stretches, book.known)
-      and result.loose == linked.loose
-      and result.flawed == linked.flawed
+      and loose_runs_in(result.remeasure) == linked.loose
+      and flawed_setups_in(result.remeasure) == linked.flawed
   }
 
   // One bad link is never trusted.
@@ -110,29 +114,21 @@ pub fn Survey.of(book: Book, tolerances: Tolerances) -> Survey {
     groups.without_heights(network, carried)
   }
 
+  entries = remeasure.list(findings, loose, flawed, missed_lines, groups_without_heights)
   Survey {
     network,
     findings,
     whole_book_loops,
     retest_misses,
     heights: carried,
-    loose,
-    flawed,
-    missed_lines,
-    groups_without_heights,
+    remeasure: entries,
   }
 }
 
 // One for each link.
 pub fn Survey.trusts(self) -> List<Trust> { @findings.map(finding => finding.trust()) }
 
-pub fn Survey.needs_remeasuring(self) -> Bool {
-  @findings.any(finding => finding.trust() is not :checked)
-    or not @loose.is_empty()
-    or not @flawed.is_empty()
-    or not @missed_lines.is_empty()
-    or not @groups_without_heights.is_empty()
-}
+pub fn Survey.needs_remeasuring(self) -> Bool { not @remeasure.is_empty() }
 
 pub spec fn Survey.has_every_height(self) -> Bool {
   every node in @network.markers() { @heights.has(node) }
