@@ -10,6 +10,7 @@ import ./book { Book }
 import ./network { Network }
 import ./packed { Damage, Packed }
 import ./report { Millimeters }
+import ./saved_heights
 import ./survey { Survey, Tolerances }
 import ./transcript
 
@@ -17,19 +18,20 @@ import ./transcript
 data Options { command: Command }
 
 type Command =
-  | report(book: cli.File, ReportOptions)  // print heights, loops and what to remeasure
-  | adjust(book: cli.File, ReportOptions, AdjustOptions)  // print heights from every good stretch
-  | dump(book: cli.File)  // print a book's records as text
+  | report(book: cli.File, ToleranceOptions)  // print heights, loops and what to remeasure
+  // print heights from every good stretch
+  | adjust(book: cli.File, ToleranceOptions, AdjustOptions)
+  | dump(book: cli.File)               // print a book's records as text
   | pack(text: cli.File, PackOptions)  // make a book from such text
 
-data ReportOptions {
+data ToleranceOptions {
   loop_tolerance: Allowance = 4,      // the miss allowed in a loop of 1 km
   repeat_tolerance: Allowance = 0.5,  // how far repeated sightings may differ
 }
 
 type Allowance = Millimeters where 0 <= it <= 1000
 
-fn ReportOptions.tolerances(self) -> Tolerances {
+fn ToleranceOptions.tolerances(self) -> Tolerances {
   Tolerances { loop_miss: @loop_tolerance.units, repeat_spread: @repeat_tolerance.units }
 }
 
@@ -48,7 +50,7 @@ data PackOptions {
 
 Options is cli.Cli { command as "COMMAND" }
 
-ReportOptions is cli.Cli {
+ToleranceOptions is cli.Cli {
   loop_tolerance as "--loop-tolerance MM", repeat_tolerance as "--repeat-tolerance MM"
 }
 
@@ -106,7 +108,7 @@ fn print_tables(network: Network, tables: Str) {
   print(tables)
 }
 
-fn print_report(file: cli.File, options: ReportOptions) -> Exit {
+fn print_report(file: cli.File, tolerances: Tolerances) -> Exit {
   // Nothing is printed unless the C module accepted the whole book.
   claim before print(_) { Packed.decode returned _ }
 
@@ -115,76 +117,45 @@ fn print_report(file: cli.File, options: ReportOptions) -> Exit {
     any Survey.of(read, _) returned found { read.known.is_empty() or found.has_every_height() }
   }
 
-  survey = Survey.of(read_book(file), options.tolerances())
+  survey = Survey.of(read_book(file), tolerances)
   print_tables(survey.network, report.render(survey))
   exit_for(survey)
 }
 
-fn adjust(file: cli.File, options: ReportOptions, adjust_options: AdjustOptions) -> Exit {
+fn adjust(file: cli.File, tolerances: Tolerances, options: AdjustOptions) -> Exit {
   // Nothing is printed unless the C module accepted the whole book.
   claim before print(_) { Packed.decode returned _ }
 
   // Nothing is saved unless it's asked for, and the book was accepted and has a known height.
-  claim before save_heights(saved, _) {
-    adjust_options.csv == saved
+  claim before saved_heights.save(saved, _) {
+    options.csv == saved
       and Packed.decode returned _
       and any Book.of(_) returned read { not read.known.is_empty() }
   }
 
   // If a file is asked for, nothing is printed until it has been saved.
-  claim before print(_) { adjust_options.csv is none or save_heights returned _ }
+  claim before print(_) { options.csv is none or saved_heights.save returned _ }
 
   book = read_book(file)
   if book.known.is_empty() { fail bad_input(file, "there's no known height to adjust to") }
 
-  survey = Survey.of(book, options.tolerances())
-  adjusted = Adjustment.of(survey.network, survey.trusts(), adjust_options.weighting())
+  survey = Survey.of(book, tolerances)
+  adjusted = Adjustment.of(survey.network, survey.trusts(), options.weighting())
 
   // This comes first, so that nothing is printed if it fails.
-  if adjust_options.csv is some(csv) {
-    save_heights(csv, report.render_csv(survey.network, adjusted))
+  if options.csv is some(csv) {
+    saved_heights.save(csv, saved_heights.render(survey.network, adjusted)) catch e {
+      message = match e {
+        saved_heights.Refusal(refusal) => "{csv}: {refusal.message}, so it isn't replaced"
+        io.Error(problem) => "{problem.unquoted()}"
+      }
+
+      fail Failure { exit: :write_failed, message }
+    }
   }
 
   print_tables(survey.network, report.render_adjusted(survey, adjusted))
   exit_for(survey)
-}
-
-// A spreadsheet may have added a byte-order mark.
-fn is_replaceable(contents: [u8]) -> Bool {
-  contents.is_empty()
-    or (contents.strip_prefix("\u{feff}") else contents).starts_with(report.csv_heading)
-}
-
-fn save_heights(file: cli.File, text: Str) {
-  claim never uses files except [io.update]
-  claim io.update.calls.size <= 1
-  claim if succeeds { io.update returned _ }
-
-  // An update looks again if the file changes meanwhile, and takes turns with `pack`.
-  io.update(file.path(), contents => {
-    // A file is replaced just if it's empty or headed as saved heights are, and a book never is.
-    claim succeeds
-      == (contents is not some(bytes)
-        or bytes.is_empty()
-        or bytes.starts_with("marker,height_m,status")
-        or bytes.starts_with("\u{feff}marker,height_m,status"))
-    claim if contents is some(bytes) and bytes.starts_with("LVB1") { fails }
-    claim if succeeds { result == text.bytes }
-
-    if contents is some(bytes) and not is_replaceable(bytes) {
-      reason = if bytes.starts_with(packed.header) {
-        "this is a level book"
-      } else {
-        "this isn't a file of saved heights"
-      }
-
-      fail Failure { exit: :write_failed, message: "{file}: {reason}, so it isn't replaced" }
-    }
-
-    copy text.bytes
-  }) catch io.Error(e) {
-    fail Failure { exit: :write_failed, message: "{e.unquoted()}" }
-  }
 }
 
 fn exit_for(survey: Survey) -> Exit {
@@ -218,12 +189,12 @@ fn pack(file: cli.File, options: PackOptions) -> Exit {
 fn run(command: Command) -> Exit {
   // No book is overwritten, since one way to change a file refuses a taken name, and the other
   // replaces only saved heights.
-  claim never uses files except [files.read, io.save_new, save_heights]
-  claim never uses save_heights except [adjust]
+  claim never uses files except [files.read, io.save_new, saved_heights.save]
+  claim never uses saved_heights.save except [adjust]
 
   match command {
-    :report(file, options) => print_report(file, options)
-    :adjust(file, options, adjust_options) => adjust(file, options, adjust_options)
+    :report(file, allowed) => print_report(file, allowed.tolerances())
+    :adjust(file, allowed, options) => adjust(file, allowed.tolerances(), options)
     :dump(file) => dump(file)
     :pack(file, options) => pack(file, options)
   }

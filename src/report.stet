@@ -6,6 +6,7 @@ import ./doubt { Finding }
 import ./lines { Line }
 import ./loops { Loop }
 import ./network { Network, Source, datum }
+import ./saved_heights
 import ./stretches { FlawedSetup, Run }
 import ./survey { Survey }
 import ./suspects { ErrorRange }
@@ -34,14 +35,6 @@ pub fn render_adjusted(survey: Survey, adjustment: Adjustment) -> Text {
   ]
 
   sections.join("\n")
-}
-
-pub const csv_heading = "marker,height_m,status"
-
-// No cell needs quotes, since a name has no comma, quote or space.
-pub fn render_csv(network: Network, adjustment: Adjustment) -> Text {
-  rows = adjusted_height_rows(network, adjustment, no_height: "")
-  "{csv_heading}\n" + rows.map(row => row.join(",") + "\n").join("")
 }
 
 fn section(title: Str, body: Str) -> Text {
@@ -135,27 +128,8 @@ fn route_text(network: Network, circuit: Loop) -> Text {
 
 fn adjusted_heights_table(network: Network, adjustment: Adjustment) -> Text {
   var rows: List<List<Text>> = [["marker", "height m", "status"]]
-  rows.append(adjusted_height_rows(network, adjustment, no_height: "-"))
+  rows.append(saved_heights.rows(network, adjustment, no_height: "-"))
   table_text(rows, [:left, :right])
-}
-
-// Each marker's name, height and status, for both the printed table and the CSV file.
-fn adjusted_height_rows(
-  network: Network,
-  adjustment: Adjustment,
-  no_height: Str,
-) -> List<List<Text>> {
-  var rows = List<List<Text>>()
-  for node in network.markers() {
-    name = network.names[node]
-    if adjustment.heights[node] is some(height) {
-      rows.push([name, "{HeightMeters.units(height.units)}", height.status.name])
-    } else {
-      rows.push([name, no_height, "unknown"])
-    }
-  }
-
-  rows
 }
 
 fn corrections_table(network: Network, adjustment: Adjustment) -> Text {

@@ -3,14 +3,14 @@ import server/scenarios {
   CommandResult, check_all_or_nothing, check_concurrent, read_file, read_file_bytes, run_command,
   write_file,
 }
-import ./adjustment { Adjustment, Weighting }
+import ./adjustment { Weighting }
 import ./field_notes { one_setup, spreadsheet_csv, triangle }
 import ./fieldwork { CarefulSurvey, book_of, walks_with }
 import ./fixtures { usual }
 import ./main { pack_book, refusal, save_failure, with_tool }
 import ./packed { Packed }
 import ./printout { rows_of }
-import ./report { render_adjusted, render_csv }
+import ./report { render_adjusted }
 import ./survey { Survey }
 import ./transcript
 
@@ -104,7 +104,7 @@ test "the CSV has just the printed markers, heights and statuses, in their order
     expected += "{row[0]},{height},{row[2]}\n"
   }
 
-  expect render_csv(found.network, adjusted) == expected
+  expect render(found.network, adjusted) == expected
 }
 
 test "old saved heights are replaced, even when there's something to remeasure" with scenarios {
