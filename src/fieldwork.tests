@@ -2,7 +2,7 @@
 import ./book { Book }
 import ./fixtures { Place, read_book }
 import ./records { Side }
-import ./transcript { DistanceMeters, HeightMeters }
+import ./units { DistanceMeters, HeightMeters }
 
 // What one setup read. Each side has from one to four repeats.
 pub data Station { back: Readings, fore: Readings, distance: u16 }

@@ -3,7 +3,8 @@ import ./book { Book }
 import ./network { Network }
 import ./stretches
 import ./survey { Tolerances }
-import ./transcript { HeightMeters }
+import ./transcript
+import ./units { HeightMeters }
 
 // The command's defaults.
 pub const usual = Tolerances { loop_miss: 400, repeat_spread: 50 }

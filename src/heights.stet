@@ -4,7 +4,7 @@ part proofs/heights
 
 import graph
 import ./doubt { Trust }
-import ./network { Network, Node, Step, datum }
+import ./network { Network, Node, Step, datum, nearest_first }
 
 // It was carried from `base` over `link`, and has the least trust of any link on its route.
 pub data Height { units: Int, base: Node, link: Size, trust: Trust }
@@ -74,26 +74,6 @@ fn best_routes(network: Network, trusts: [Trust]) -> graph.ShortestPaths {
   }
 
   routes
-}
-
-// The markers that have a route, each after those on the way to it.
-pub fn nearest_first(routes: graph.ShortestPaths) -> List<Node> {
-  claim every node in result {
-    datum < node < routes.node_count and routes.cost(node) is not none
-  }
-
-  claim every node in 1..routes.node_count { routes.cost(node) is none or result.has(node) }
-
-  var reached = List<(Int, Node)>()
-  for node in 0..routes.node_count {
-    invariant every done in 1..node {
-      routes.cost(done) is none or any pair in reached { pair.1 == done }
-    }
-
-    if node != datum and routes.cost(node) is some(cost) { reached.push((cost, node)) }
-  }
-
-  reached.sorted().map(((_, node)) => node)
 }
 
 // The rest of this file defines the claims' terms.

@@ -1,5 +1,5 @@
 import ./fixtures { Place, measure_exactly, network_of, places_reached }
-import ./transcript { HeightMeters }
+import ./units { HeightMeters }
 
 // A triangle that misses by 20, a spur from it, and a known height.
 fn outline(trusts: [Trust]) -> Text {

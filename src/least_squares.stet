@@ -3,8 +3,7 @@
 // The heights are kept in fixed point, and floating point only proposes how to move them. They're
 // moved until a bound on their error, which is worked out in integers, is small enough.
 import graph
-import ./heights { nearest_first }
-import ./network { Node, datum }
+import ./network { Node, datum, nearest_first }
 import ./normal_equations { Edge, Equations }
 
 // Its weight is one over its variance.

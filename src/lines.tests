@@ -3,8 +3,9 @@ import ./field_notes { drifting_line, spreadsheet_csv }
 import ./fixtures { read_book, setups, usual }
 import ./main { pack_book, with_tool }
 import ./printout { is_in_doubt, reasons_for, report_of, rows_of, section_of, units_of }
-import ./report { Millimeters, render }
+import ./report { render }
 import ./survey { Survey }
+import ./units { Millimeters }
 import ./valleys { Valley }
 
 // Each Remeasure entry for a line, as its number and its miss.

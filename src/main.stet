@@ -9,10 +9,11 @@ import ./adjustment { Adjustment, Weighting }
 import ./book { Book }
 import ./network { Network }
 import ./packed { Damage, Packed }
-import ./report { Millimeters }
+import ./report
 import ./saved_heights
 import ./survey { Survey, Tolerances }
 import ./transcript
+import ./units { Millimeters }
 
 // Reads a survey level's packed records.
 data Options { command: Command }

@@ -2,6 +2,7 @@
 //
 // A known height is a link to the datum, which is the point at height zero. So a line between two
 // known markers is a loop like any other, and a wrong known height is found like a wrong reading.
+import graph
 import ./records { KnownHeight }
 import ./stretches { Stretch }
 
@@ -166,6 +167,26 @@ pub fn Network.unreached_markers(self) -> List<Node> {
   }
 
   @links.map(link => link.from).filter(node => not is_reached[node])
+}
+
+// The markers that have a route from the datum, each after those on the way to it.
+pub fn nearest_first(routes: graph.ShortestPaths) -> List<Node> {
+  claim every node in result {
+    datum < node < routes.node_count and routes.cost(node) is not none
+  }
+
+  claim every node in 1..routes.node_count { routes.cost(node) is none or result.has(node) }
+
+  var reached = List<(Int, Node)>()
+  for node in 0..routes.node_count {
+    invariant every done in 1..node {
+      routes.cost(done) is none or any pair in reached { pair.1 == done }
+    }
+
+    if node != datum and routes.cost(node) is some(cost) { reached.push((cost, node)) }
+  }
+
+  reached.sorted().map(((_, node)) => node)
 }
 
 // A link, by its index, walked one way or the other.

@@ -10,10 +10,7 @@ import ./saved_heights
 import ./stretches { FlawedSetup, Run }
 import ./survey { Survey }
 import ./suspects { ErrorRange }
-import ./transcript { DistanceMeters, HeightMeters }
-
-// The last place is one instrument unit.
-pub type Millimeters = Decimal(2)
+import ./units { DistanceMeters, HeightMeters, Millimeters }
 
 pub fn render(survey: Survey) -> Text {
   sections = [

@@ -4,7 +4,7 @@ import io
 import ./adjustment { Adjustment }
 import ./network { Network }
 import ./packed
-import ./transcript { HeightMeters }
+import ./units { HeightMeters }
 
 const heading = "marker,height_m,status"
 

@@ -1,7 +1,7 @@
 import ./disputes { Dispute }
 import ./fixtures { read_book, usual }
 import ./records { Side }
-import ./transcript { DistanceMeters, HeightMeters }
+import ./units { DistanceMeters, HeightMeters }
 
 fn survey_of(text: Str) -> Survey {
   Survey.of(read_book("day 2026-10-12; known A 10; {text}"), usual)

@@ -1,10 +1,7 @@
 // A book as text, with one record on each line.
 import time
 import ./records { Centimeters, KnownHeight, Marker, Name, Record, Side, Sighting, Units }
-
-// The last place of each is one of the instrument's units.
-pub type HeightMeters = Decimal(5)
-pub type DistanceMeters = Decimal(2)
+import ./units { DistanceMeters, HeightMeters }
 
 pub table Mistake | message: Str {
   bad_record      | "expected day DATE, known NAME HEIGHT, setup, back|fore NUMBER MARKER READING DISTANCE or cancel NUMBER"
