@@ -162,7 +162,7 @@ fn held_heights(node_count: Size, evidence: [Evidence]) -> List<Int?> {
 }
 
 // A held marker can't move, so the datum stands in for it.
-fn anchored(observation: Observation, held: [Int?]) -> Observation {
+fn with_datum_for_held_ends(observation: Observation, held: [Int?]) -> Observation {
   Observation { from, to, rise, variance } = observation
   (behind, start) = if held[from] is some(height) { (datum, height) } else { (from, 0) }
   (ahead, end) = if held[to] is some(height) { (datum, height) } else { (to, 0) }
@@ -172,7 +172,7 @@ fn anchored(observation: Observation, held: [Int?]) -> Observation {
 fn adjusted_heights(node_count: Size, evidence: [Evidence]) -> List<AdjustedHeight?> {
   held = held_heights(node_count, evidence)
   observations = evidence.filter_map(each => {
-    if each is :observed(observation) { anchored(observation, held) } else { none }
+    if each is :observed(observation) { with_datum_for_held_ends(observation, held) } else { none }
   })
 
   solved = least_squares.solve(node_count, observations)

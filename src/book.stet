@@ -3,7 +3,7 @@
 part proofs/book
 
 import time
-import ./records { KnownHeight, Record, Sighting, Units }
+import ./records { KnownHeight, Record, Sighting }
 
 // One position of the instrument. Setups are numbered from 1, through the whole book.
 pub data Setup { number: Int, day: time.Date, sightings: List<Sighting> }
@@ -91,7 +91,6 @@ fn canceled_numbers(records: [Record]) -> Set<u32> {
 
 fn group_setups(records: [Record], canceled: Set<u32>) -> List<Setup> {
   proved require every number: u32 { canceled.has(number) == records.has(:cancel(number)) }
-  claim if succeeds { holds_only_standing(result, records, canceled) }
   claim if succeeds { are_setups_of(result, records) }
   claim fails == lacks_a_heading(records)
 
@@ -127,14 +126,6 @@ fn group_setups(records: [Record], canceled: Set<u32>) -> List<Setup> {
   }
 
   setups
-}
-
-spec fn holds_only_standing(setups: [Setup], records: [Record], canceled: Set<u32>) -> Bool {
-  every setup in setups {
-    every kept in setup.sightings {
-      records.has(:sighting(kept)) and not canceled.has(kept.number)
-    }
-  }
 }
 
 fn known_heights(records: [Record]) -> List<KnownHeight> {
@@ -183,6 +174,7 @@ spec fn standing(records: [Record], setup_number: Int) -> [Sighting] {
 // The sightings between a setup's record and the next setup's, whether or not they're canceled.
 spec fn sighted_from(records: [Record], setup_number: Int) -> [Sighting] {
   claim setup_number <= setup_count(records) or result.is_empty()
+  claim every sighting in result { records.has(:sighting(sighting)) }
 
   last = records.last() else return []
   earlier = records[..records.size - 1]

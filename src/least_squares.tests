@@ -81,8 +81,8 @@ test "the bound on the error is never too small" (
   spans: List<(Place, Place, u8)>,
 ) {
   truth = [0] + ground.map(height => Int(height))
-  line = List.filled_by(4, i => (Place.all[i], Place.all[i + 1], u8(200)))
-  observations = (spans + line).map(((from, to, length)) => {
+  chain = List.filled_by(4, i => (Place.all[i], Place.all[i + 1], u8(200)))
+  observations = (spans + chain).map(((from, to, length)) => {
     observed(Int(from), Int(to), truth[Int(to)] - truth[Int(from)], 1 + Int(length))
   })
 

@@ -55,12 +55,13 @@ fn passages_in(network: Network, links: [Size]) -> List<Passage?> {
 
 // `leaving` has all of the stretches that meet the marker, in order.
 fn passage_at(network: Network, node: Node, leaving: [Step]) -> Passage? {
+  // A line goes on only where just two sections meet. So two stretches have to lead to one neighbor
+  // and two to another, and none back to this marker. The sort keeps each pair in the book's order.
   if leaving.size != 4 { return none }
   steps = leaving.sorted_by(step => network.end_of(step))
   ends = steps.map(step => network.end_of(step))
-  if ends[0] != ends[1] or ends[1] == ends[2] or ends[2] != ends[3] or ends.has(node) {
-    return none
-  }
+  are_two_pairs = ends[0] == ends[1] and ends[1] != ends[2] and ends[2] == ends[3]
+  if not are_two_pairs or ends.has(node) { return none }
 
   [Section { earlier: steps[0], later: steps[1] }, Section { earlier: steps[2], later: steps[3] }]
 }

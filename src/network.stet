@@ -1,6 +1,6 @@
 // The permanent markers, and the height differences between them.
 //
-// A known height is a link to the datum, which is the point at height zero. So a line between two
+// A known height is a link to the datum, which is the point at height zero. So a route between two
 // known markers is a loop like any other, and a wrong known height is found like a wrong reading.
 import graph
 import ./records { KnownHeight }

@@ -34,17 +34,17 @@ def shuffled(items):
     return rng.sample(items, len(items))
 
 
-line = [(i, i + 1) for i in range(SIZE)]
-ring = line + [(SIZE, 0)]
+chain = [(i, i + 1) for i in range(SIZE)]
+ring = chain + [(SIZE, 0)]
 spokes = [(0, i) for i in range(2, SIZE + 1)]
 shapes = {
     "ring": ring,
-    "partly-repeated-ring": ring + line[::2],
-    "out-and-back": line + [(end, start) for start, end in reversed(line)],
+    "partly-repeated-ring": ring + chain[::2],
+    "out-and-back": chain + [(end, start) for start, end in reversed(chain)],
     "one-stretch-repeated": [(0, 1)] * SIZE,
     "ladder": ring + [(i, SIZE - i) for i in range(1, SIZE // 2)],
     "star": spokes + spokes,
-    "wheel": spokes + line,
+    "wheel": spokes + chain,
     # This one does grow with the square, since a search can't stay clear of both hubs.
     "two-hubs": [(hub, i) for hub in (0, 1) for i in range(2, 2000)],
 }
@@ -59,14 +59,14 @@ triangles = check("triangles", [(0, 1), (1, 2), (2, 0)] * 1000, bad=range(0, 300
 assert triangles.count(b"MISSES") == 1000
 
 # Each section closes, and the whole line doesn't.
-for shape, out in {"line": line, "ring": ring}.items():
+for shape, out in {"line": chain, "ring": ring}.items():
     drifted = check(f"drifting-{shape}", out + shuffled(out), bad=range(len(out), 2 * len(out)), error=0.001)
     assert drifted.count(b"rest of its line") == 1 and b"misses by %d.00 mm" % len(out) in drifted
 
 # Every known marker is a neighbor of the datum.
-check("benchmarks", line, known=shuffled(range(0, SIZE + 1, 2)))
+check("benchmarks", chain, known=shuffled(range(0, SIZE + 1, 2)))
 
 # The known marker is one that no stretch reaches.
 check("heightless-ring", shuffled(ring), known=[-1], groups=1)
 check("heightless-ring-from-its-end", ring[::-1], known=[-1], groups=1)
-check("heightless-pairs", line[::2] * 2, known=[-1], groups=SIZE // 2)
+check("heightless-pairs", chain[::2] * 2, known=[-1], groups=SIZE // 2)
