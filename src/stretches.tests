@@ -101,7 +101,7 @@ fn Run.day_and_setups(self) -> (Text, List<Int>) {
   ("{@day()}", @legs.map(leg => leg.setup_number))
 }
 
-// What `runs_of` should give, by the rules in NOTES.md.
+// What `runs_of` should give, by the rules in README.md and NOTES.md.
 fn expected_runs(entries: [Entry]) -> List<(Text, List<Int>)> {
   var runs = List<(Text, List<Int>)>(), today = Day.first, at = Point.a
   for index, entry in entries {
