@@ -1,4 +1,3 @@
-import ./disputes { Dispute }
 import ./fixtures { read_book, usual }
 import ./records { Side }
 import ./units { DistanceMeters, HeightMeters }
@@ -13,7 +12,7 @@ fn Survey.height_of(self, name: Str) -> (Int, Trust)? {
 }
 
 // The way out has sightings 1 and 2, and then `repeats`.
-fn out_and_back(repeats: Str) -> Survey {
+pub fn out_and_back(repeats: Str) -> Survey {
   survey_of("setup; back 1 A 2 30; fore 2 B 1 30; {repeats}; setup; back 8 B 1 30; fore 9 A 2 30")
 }
 
@@ -27,20 +26,6 @@ test "a stretch needs remeasuring until it's on a loop" {
 test "a loose run or half a setup needs remeasuring" {
   expect survey_of("setup; back 1 A 2 30; fore 2 ~T 1 30").needs_remeasuring()
   expect survey_of("setup; back 1 A 2 30").needs_remeasuring()
-}
-
-test "repeats may differ by the tolerance, and no more" {
-  expect not out_and_back("back 3 A 2.0005 30").needs_remeasuring()
-  disputed = out_and_back("back 3 A 2.00051 30")
-  expect disputed.needs_remeasuring()
-  expect disputed.findings[0]
-    is Finding { verdict: :cleared, disputes: [Dispute { culprit: none, .. }], fails_retest: false }
-}
-
-test "a loop picks out the bad one of two repeats" {
-  survey =
-    out_and_back(each("back 3 A 2.1 30", "back 3 A 1.9 30", "fore 3 B 1.1 30", "fore 3 B 0.9 30"))
-  expect survey.findings[0].disputes is [Dispute { setup_number: 1, culprit: some(3), .. }]
 }
 
 table Point | text: Str {
