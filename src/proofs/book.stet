@@ -17,6 +17,8 @@ proof fn striking_keeps_standing(start: [Record], whole: [Record], setup_number:
 
   if start.size > 0 {
     striking_keeps_standing(start[..start.size - 1], whole, setup_number)
+
+    // No setup is struck out, so the last record belongs to the same one in both copies.
     striking_keeps_the_rest(start[..start.size - 1], whole)
   }
 }
